@@ -1,0 +1,56 @@
+fn parsed(text: Str, missing_marks: [Text] = []) -> Text {
+  parse(text, missing_marks).readings.map(reading => "{reading.year}={reading.written}").join(" ")
+}
+
+test "readings are put in order of year, and keep their spelling" {
+  expect parsed("1992,3.10\n1990,-0.5\n1991,4") == "1990=-0.5 1991=4 1992=3.10"
+}
+
+test "a header, comments, blank rows, quotes and a spreadsheet's line endings are accepted" {
+  text = "\u{feff}# The \"old\" pier, in metres\r\nYear,Level (m)\r\n\r\n,\r\n\"1990\", 3.1 \r\n"
+  expect parsed(text) == "1990=3.1"
+}
+
+test "a year that's marked as missing is left out" {
+  mark = each("", " ", "-", "NA", "n/a", "NaN", "-999", "-999.00", "lost")
+  expect parsed("1990,1\n1991,{mark}\n1992,2", ["-999", "lost"]) == "1990=1 1992=2"
+}
+
+test "the gaps are the marked years and those with no line" {
+  gaps = parse("1989,\n1990,1\n1991,NA\n1994,2\n1995,3\n1996,").gaps()
+  expect gaps.map(gap => (gap.first, gap.last)) == [(1989, 1989), (1991, 1993), (1996, 1996)]
+  expect parse("1990,1\n1991,1").gaps().is_empty()
+}
+
+test "a damaged line is refused, even if it's the first" {
+  expect parse("199O,3.1\n1991,2") fails :bad_line(1, :bad_year)
+  expect parse(",3.1\n1991,2") fails :bad_line(1, :bad_year)
+  expect parse("1990,3.1m\n1991,2") fails :bad_line(1, :bad_reading)
+  expect parse("1990,1\n\nyear,level") fails :bad_line(3, :bad_year)
+  expect parse("1990,inf") fails :bad_line(1, :bad_reading)
+  expect parse("99999999999,1") fails :bad_line(1, :bad_year)
+  expect parse(each("1990", "1990,3,42", "1990;3.42", "1990,\"3")) fails :bad_line(
+    1,
+    :not_two_cells,
+  )
+}
+
+test "a year may appear only once, even as missing" {
+  expect parse("1990,1\n1990,{each("1", "2", "")}") fails :bad_line(2, :repeated_year)
+}
+
+test "a record needs a reading" {
+  expect parse(each("", "year,level\n", "1990,NA\n")) fails :no_readings
+}
+
+test "each year of a damaged record is a reading or in a gap, or the record is refused" (
+  position: u16,
+  new_byte: Ascii,
+) {
+  var bytes = copy "year,level\n# note\n1990,3.1\n1991,NA\n\"1994\",-2e1\n".bytes
+  bytes[Int(position) % bytes.size] = new_byte
+  record = parse(bytes.utf8_lossy()) catch RecordError(_) { return }
+
+  missing = record.gaps().sum(gap => gap.last - gap.first + 1)
+  expect record.readings.size + missing == Int(record.last_year) - record.first_year + 1
+}
