@@ -1,0 +1,32 @@
+fn parsed(text: Str) -> Text {
+  if parse(text) is some(chance) { chance.fraction() } else { "no" }
+}
+
+expect parsed("10%") == "1/10"
+expect parsed("2.5%") == "1/40"
+expect parsed(".1%") == "1/1000"
+expect parsed("0.00000000000000000001%") == "1/10000000000000000000000"
+expect parsed("6/8") == "3/4"
+expect parsed("0%") == "0"
+expect parsed("100%") == "1"
+
+test "what isn't plainly a chance is refused" {
+  expect parsed(each("", "0.5", "5", "%", ".%", "-5%", "1.2.3%", "100.1%", "3/2", "0/0", "1/"))
+    == "no"
+}
+
+expect Chance(4, 11).percent() == "36.36%"
+expect Chance(2, 3).percent() == "66.67%"
+expect Chance(1, 20_000).percent() == "0.01%"
+
+test "only an impossible event is 0%, and only a certain one is 100%" {
+  expect Chance(0, 7).percent() == "0%"
+  expect Chance(1, 20_001).percent() == "<0.01%"
+  expect Chance(19_999, 20_000).percent() == ">99.99%"
+  expect Chance(7, 7).percent() == "100%"
+}
+
+test "chances are compared by value" {
+  expect Chance(1, 10).is_at_most(Chance(10, 100)) and Chance(10, 100).is_at_most(Chance(1, 10))
+  expect not Chance(1_000_000_000_000_000_001, 2_000_000_000_000_000_001).is_at_most(Chance(1, 2))
+}
