@@ -1,0 +1,41 @@
+fn fractions(past: Int, future: Size, rank: Rank, times: Size) -> (Text, Text) {
+  odds = of_rank(Integer.from_int(past), future, rank, times)
+  (odds.exactly.fraction(), odds.at_least.fraction())
+}
+
+// The highest of all 55 years is one of the 20 future ones, and then so is the next.
+expect fractions(35, 20, 1, 1) == ("70/297", "4/11")
+expect fractions(35, 20, 1, 2).1 == "38/297"
+
+// The lowest reading goes unexceeded in just one of the C(55, 20) orderings.
+expect fractions(35, 20, 35, 0) == ("1/505037289962205", "1")
+
+expect fractions(1, 1_000_000_000_000, 1, 1).1 == "1000000000000/1000000000001"
+
+// Lists every ordering from the highest year down, with true for a future year.
+fn list_orderings(past: Int, future: Int) -> List<List<Bool>> {
+  range_of(1 << (past + future))
+    .map(bits => range_of(past + future).map(place => ((bits >> place) & 1) == 1))
+    .filter(ordering => ordering.count(is_future => is_future) == future)
+}
+
+fn range_of(size: Int) -> List<Int> { List.filled_by(size, i => i) }
+
+fn exceedances(ordering: [Bool], rank: Int) -> Int {
+  past_places = range_of(ordering.size).filter(place => not ordering[place])
+  ordering[..past_places[rank - 1]].count(is_future => is_future)
+}
+
+test "the odds match a list of every ordering" {
+  past = each(1..=6)
+  future = each(0..=6)
+  all = list_orderings(past, future)
+  for rank in 1..=past {
+    counts = all.map(ordering => exceedances(ordering, rank))
+    for times in 0..=future + 1 {
+      exactly = Chance(counts.count(count => count == times), all.size)
+      at_least = Chance(counts.count(count => count >= times), all.size)
+      expect fractions(past, future, rank, times) == (exactly.fraction(), at_least.fraction())
+    }
+  }
+}
