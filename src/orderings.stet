@@ -1,0 +1,81 @@
+// What the odds mean: counts of orderings, defined with no formula. Only proofs use this module.
+//
+// An ordering lists `past` past years and `future` future ones from the highest water down. Each
+// count adds the orderings whose highest year is a past one to those where it's a future one.
+
+// The number of orderings.
+pub spec fn total(past: Int, future: Int) -> Int {
+  claim result >= 1
+  decreases max(past + future, 0)
+
+  if past <= 0 or future <= 0 { 1 } else { total(past - 1, future) + total(past, future - 1) }
+}
+
+// The number of orderings with `times` or more future years above the past year at `rank`.
+pub spec fn at_least(past: Int, future: Int, rank: Int, times: Int) -> Int {
+  decreases max(past + future, 0)
+
+  if times <= 0 { return total(past, future) }
+  if rank <= 0 or past <= 0 or future <= 0 { return 0 }
+
+  at_least(past - 1, future, rank - 1, times) + at_least(past, future - 1, rank, times - 1)
+}
+
+// The same, with just `times` future years above it.
+pub spec fn exactly(past: Int, future: Int, rank: Int, times: Int) -> Int {
+  at_least(past, future, rank, times) - at_least(past, future, rank, times + 1)
+}
+
+// Whether `part / whole` is the share that `count` orderings have of them all.
+pub spec fn is_share(part: Int, whole: Int, count: Int, past: Int, future: Int) -> Bool {
+  part * total(past, future) == count * whole
+}
+
+pub proof fn at_least_is_in_range(past: Int, future: Int, rank: Int, times: Int) {
+  claim 0 <= at_least(past, future, rank, times) <= total(past, future)
+}
+
+pub proof fn no_more_exceedances_than_years(past: Int, future: Int, rank: Int, times: Int) {
+  require 0 <= future < times
+  claim at_least(past, future, rank, times) == 0
+}
+
+// A share future / (past + future) of the orderings begin with a future year, and the rest with a
+// past one.
+pub proof fn share_by_first_year(past: Int, future: Int) {
+  require past >= 0, future >= 0
+  claim if future > 0 {
+    total(past, future) * future == total(past, future - 1) * (past + future)
+  }
+
+  claim if past > 0 {
+    total(past, future) * past == total(past - 1, future) * (past + future)
+  }
+
+  decreases past + future
+
+  if past > 0 { share_by_first_year(past - 1, future) }
+  if future > 0 { share_by_first_year(past, future - 1) }
+}
+
+// The years above the reading and those below it can be ordered independently.
+pub proof fn exactly_is_a_product(past: Int, future: Int, rank: Int, times: Int) {
+  require 1 <= rank <= past, 0 <= times <= future
+  claim exactly(past, future, rank, times)
+    == total(rank - 1, times) * total(past - rank, future - times)
+  decreases rank + times
+
+  if rank > 1 { exactly_is_a_product(past - 1, future, rank - 1, times) }
+  if times > 0 { exactly_is_a_product(past, future - 1, rank, times - 1) }
+}
+
+pub proof fn ratio_to_next_count(past: Int, future: Int, rank: Int, times: Int) {
+  require 1 <= rank <= past, 0 <= times < future
+  claim exactly(past, future, rank, times + 1) * ((past + future - rank - times) * (times + 1))
+    == exactly(past, future, rank, times) * ((rank + times) * (future - times))
+
+  exactly_is_a_product(past, future, rank, times)
+  exactly_is_a_product(past, future, rank, times + 1)
+  share_by_first_year(rank - 1, times + 1)
+  share_by_first_year(past - rank, future - times)
+}
