@@ -26,6 +26,10 @@ pub spec fn Chance.is_within(self, part: Int, whole: Int) -> Bool {
   @numerator.value() * whole <= part * @denominator.value()
 }
 
+pub spec fn Chance.is_at_least(self, part: Int, whole: Int) -> Bool {
+  @numerator.value() * whole >= part * @denominator.value()
+}
+
 pub fn Chance.is_at_most(self, other: Chance) -> Bool {
   claim result == @is_within(other.numerator.value(), other.denominator.value())
 
@@ -73,6 +77,22 @@ pub fn Chance.percent(self) -> Text {
     10_000 => ">99.99%"
     else => "{decimal.text(@basis_points(:half_up), 2)}%"
   }
+}
+
+// A chance that's only known to lie in a range.
+pub data Bounds { low: Chance, high: Chance }
+
+fn Bounds.is_single(self) -> Bool { @high.is_at_most(@low) }
+
+pub fn Bounds.fractions(self) -> Text {
+  if @is_single() { @low.fraction() } else { "{@low.fraction()} to {@high.fraction()}" }
+}
+
+// A range is rounded outward, so that what's shown still bounds the chance.
+pub fn Bounds.percent(self) -> Text {
+  if @is_single() { return @low.percent() }
+
+  "{decimal.text(@low.basis_points(:floor), 2)}-{decimal.text(@high.basis_points(:ceiling), 2)}%"
 }
 
 // Counts in hundredths of a percent.

@@ -30,3 +30,10 @@ test "chances are compared by value" {
   expect Chance(1, 10).is_at_most(Chance(10, 100)) and Chance(10, 100).is_at_most(Chance(1, 10))
   expect not Chance(1_000_000_000_000_000_001, 2_000_000_000_000_000_001).is_at_most(Chance(1, 2))
 }
+
+test "bounds are rounded outward, and shown as one chance if they're equal" {
+  expect Bounds { low: Chance(1, 6), high: Chance(1, 3) }.percent() == "16.66-33.34%"
+  expect Bounds { low: Chance(1, 6), high: Chance(1, 3) }.fractions() == "1/6 to 1/3"
+  expect Bounds { low: Chance(1, 6), high: Chance(2, 12) }.percent() == "16.67%"
+  expect Bounds { low: Chance(1, 6), high: Chance(2, 12) }.fractions() == "1/6"
+}
