@@ -5,10 +5,14 @@ import system
 import ./record
 import ./report
 
+type Years = Int where it >= 1
+
 // Gives the exact odds that past yearly high waters will be exceeded. FILE has a line such as
 // 1990,3.42 for each year, and - is standard input.
 data Options {
   file: cli.FileOrDash,
+  years: Years = 20,    // how many years to look ahead
+  exact: Bool,          // show the odds as exact fractions
   missing: List<Text>,  // a reading that marks a missing year, such as -999
 }
 
@@ -29,7 +33,8 @@ fn main() -> u8 {
     return report_error(1, e.message())
   }
 
-  io.write_stdout(report.write(history)) catch e {
+  notation: report.Notation = if options.exact { :fraction } else { :percent }
+  io.write_stdout(report.write(history, options.years, notation)) catch e {
     return report_error(3, "the report is incomplete: {e}")
   }
 

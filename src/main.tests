@@ -31,3 +31,12 @@ test "a record that's damaged or can't be read gives no report" with scenarios {
       == CommandResult { exit_code: 2, stderr: "highwater: \"x\": no such file or folder\n" }
   })
 }
+
+test "--years and --exact reach the table" with scenarios {
+  with_tool(() => {
+    expect run_command("- --years 3", input: "1990,1").stdout.contains(" 75.00% ")
+    expect run_command("- --years 3 --exact", input: "1990,1").stdout.contains(" 3/4 ")
+    expect run_command("- --exact", input: "1990,1").stdout.contains(" 20/21 ")
+    expect run_command("pier.csv --years 0").exit_code == 2
+  })
+}

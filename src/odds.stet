@@ -3,6 +3,9 @@ import big { Integer }
 import ./chance { Bounds, Chance }
 import ./orderings
 
+// A number of future years.
+pub type Count = Int where it >= 0
+
 // A place among the past readings, where 1 is the highest.
 pub type Rank = Size where it >= 1
 
@@ -25,7 +28,7 @@ pub spec fn is_share(chance: Chance, count: Int, past: Int, future: Int) -> Bool
 //
 // This works with that count's share of the whole, and goes from each k to the next by a ratio. So
 // it takes rank + times steps, however many years there are.
-pub fn of_rank(past: Integer, future: Size, rank: Rank, times: Size) -> Odds {
+pub fn of_rank(past: Integer, future: Count, rank: Rank, times: Count) -> Odds {
   require past.compare(Integer.from_int(rank)) >= 0
   spec n = past.value()
   claim is_share(result.exactly, orderings.exactly(n, future, rank, times), n, future)
@@ -86,7 +89,7 @@ pub fn of_rank(past: Integer, future: Size, rank: Rank, times: Size) -> Odds {
 }
 
 // How many of the future years exceed a level.
-pub type Event = exactly(Size) | at_least(Size)
+pub type Event = exactly(Count) | at_least(Count)
 
 // The number of orderings in which `event` happens to the reading at `rank`.
 pub spec fn Event.count(self, past: Int, future: Int, rank: Int) -> Int {
@@ -96,7 +99,7 @@ pub spec fn Event.count(self, past: Int, future: Int, rank: Int) -> Int {
   }
 }
 
-fn Event.chance(self, past: Size, future: Size, rank: Rank) -> Chance {
+fn Event.chance(self, past: Size, future: Count, rank: Rank) -> Chance {
   require rank <= past
   claim is_share(result, @count(past, future, rank), past, future)
 
@@ -108,7 +111,7 @@ fn Event.chance(self, past: Size, future: Size, rank: Rank) -> Chance {
 
 // Returns the least and the greatest chance of the event among the ranks `first..=last` of a tie.
 // The chance of an exact number of exceedances can peak in the middle, so every rank is tried.
-pub fn Event.bounds(self, past: Size, future: Size, first: Rank, last: Rank) -> Bounds {
+pub fn Event.bounds(self, past: Size, future: Count, first: Rank, last: Rank) -> Bounds {
   require first <= last <= past
   spec all = orderings.total(past, future)
   claim every rank in first..=last {

@@ -1,4 +1,4 @@
-fn fractions(past: Int, future: Size, rank: Rank, times: Size) -> (Text, Text) {
+fn fractions(past: Int, future: Count, rank: Rank, times: Count) -> (Text, Text) {
   odds = of_rank(Integer.from_int(past), future, rank, times)
   (odds.exactly.fraction(), odds.at_least.fraction())
 }

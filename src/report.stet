@@ -1,10 +1,19 @@
 // Puts the results into words.
+import unicode
 import unicode/wrapping
+import ./chance { Bounds }
+import ./levels { Level }
+import ./odds { Count, Event }
 import ./record { Record }
 
 const page_width = 88.0
 
-pub fn write(record: Record) -> Text { record_section(record) }
+// How the table shows a chance.
+pub type Notation = percent | fraction
+
+pub fn write(record: Record, years: Count, notation: Notation) -> Text {
+  [record_section(record), odds_section(record, years, notation)].join("\n")
+}
 
 fn paragraph(text: Str) -> Text {
   wrapping.at_spaces(text, page_width, word => F64(word.char_count())).join("\n") + "\n"
@@ -26,4 +35,55 @@ fn record_section(record: Record) -> Text {
   }
 
   "RECORD\n" + paragraph(text)
+}
+
+const columns: List<Event> = [:exactly(1), :exactly(2), :at_least(1), :at_least(2), :at_least(3)]
+
+fn heading(event: Event) -> Text {
+  match event {
+    :exactly(1) => "Once"
+    :exactly(2) => "Twice"
+    :exactly(times) => "{times} times"
+    :at_least(times) => "{times} or more"
+  }
+}
+
+fn cell(bounds: Bounds, notation: Notation) -> Text {
+  match notation {
+    :percent => bounds.percent()
+    :fraction => bounds.fractions()
+  }
+}
+
+fn ranks(level: Level) -> Text {
+  if level.is_tied() { "{level.first_rank}-{level.last_rank}" } else { "{level.first_rank}" }
+}
+
+fn next_years(years: Int) -> Text {
+  if years == 1 { "the next year" } else { "the next {years.with_commas()} years" }
+}
+
+fn odds_section(record: Record, years: Count, notation: Notation) -> Text {
+  ranked = levels.list(record.readings)
+  var rows: List<List<Text>> = [["Level", "Rank"]]
+  for event in columns { rows[0].push(heading(event)) }
+  for level in ranked {
+    var row: List<Text> = [level.reading.written, ranks(level)]
+    for event in columns {
+      bounds = event.bounds(record.readings.size, years, level.first_rank, level.last_rank)
+      row.push(cell(bounds, notation))
+    }
+
+    rows.push(row)
+  }
+
+  var text = "How often each level will be exceeded in {next_years(years)}, "
+  text.add("if all orderings of the past and future years are equally likely.")
+  if ranked.any(level => level.is_tied()) {
+    text.add(" Tied readings could hold their ranks in any order, so their rows give the least ")
+    text.add("and the greatest chance among those ranks.")
+  }
+
+  alignments = List.filled(rows[0].size, unicode.Align.right)
+  "ODDS\n{paragraph(text)}\n{unicode.format_table(rows, alignments)}"
 }
