@@ -1,18 +1,26 @@
 // Puts the results into words.
 import unicode
 import unicode/wrapping
-import ./chance { Bounds }
+import ./chance { Bounds, Chance }
 import ./levels { Level }
 import ./odds { Count, Event }
 import ./record { Record }
+import ./trend { Trend }
 
 const page_width = 88.0
 
-// How the table shows a chance.
+// The trend test fails if no more than this share of the orderings rise as much as the record.
+const significance = Chance(1, 20)
+
+// How the odds are shown.
 pub type Notation = percent | fraction
 
 pub fn write(record: Record, years: Count, notation: Notation) -> Text {
-  [record_section(record), odds_section(record, years, notation)].join("\n")
+  [
+    record_section(record),
+    odds_section(record, years, notation),
+    trend_section(trend.measure(record), notation),
+  ].join("\n")
 }
 
 fn paragraph(text: Str) -> Text {
@@ -86,4 +94,22 @@ fn odds_section(record: Record, years: Count, notation: Notation) -> Text {
 
   alignments = List.filled(rows[0].size, unicode.Align.right)
   "ODDS\n{paragraph(text)}\n{unicode.format_table(rows, alignments)}"
+}
+
+fn trend_section(measured: Trend, notation: Notation) -> Text {
+  pairs = measured.pairs
+  p_value = cell(Bounds { low: measured.p_value, high: measured.p_value }, notation)
+  var text = "Pairs of years: {pairs.rising.with_commas()} rising, "
+  text.add("{pairs.falling.with_commas()} falling, {pairs.tied.with_commas()} tied. ")
+  text.add("Of all orderings of these readings, {p_value} rise at least as often. ")
+
+  limit = significance.percent()
+  text.add(match measured.verdict(significance) {
+    :rising => "That's {limit} or less, so the test FAILS: the record shows a rising trend."
+    :no_rise_found => "That's more than {limit}, so the test finds no rising trend."
+    :cannot_tell => "The record is too short, or has too many ties, to be tested: "
+      + "even a steady rise wouldn't bring that down to {limit}."
+  })
+
+  "TREND TEST\n" + paragraph(text)
 }

@@ -28,3 +28,30 @@ test "a record with no ties has no bounds" {
 
     """
 }
+
+fn trend_text(heights: Str, notation: Notation) -> Text {
+  trend_section(trend.measure(record_of(heights)), notation)
+}
+
+expect trend_text("1 2 3 4", :fraction) == """
+  TREND TEST
+  Pairs of years: 6 rising, 0 falling, 0 tied. Of all orderings of these readings, 1/24
+  rise at least as often. That's 5.00% or less, so the test FAILS: the record shows a
+  rising trend.
+
+  """
+
+expect trend_text("2 1 3 4", :percent) == """
+  TREND TEST
+  Pairs of years: 5 rising, 1 falling, 0 tied. Of all orderings of these readings, 16.67%
+  rise at least as often. That's more than 5.00%, so the test finds no rising trend.
+
+  """
+
+expect trend_text("1 2 2", :percent) == """
+  TREND TEST
+  Pairs of years: 2 rising, 0 falling, 1 tied. Of all orderings of these readings, 33.33%
+  rise at least as often. The record is too short, or has too many ties, to be tested:
+  even a steady rise wouldn't bring that down to 5.00%.
+
+  """
