@@ -79,3 +79,37 @@ pub proof fn ratio_to_next_count(past: Int, future: Int, rank: Int, times: Int) 
   share_by_first_year(rank - 1, times + 1)
   share_by_first_year(past - rank, future - times)
 }
+
+pub proof fn lower_rank_is_exceeded_more(
+  past: Int,
+  future: Int,
+  higher: Int,
+  lower: Int,
+  times: Int,
+) {
+  require 0 <= higher <= lower <= past, future >= 0
+  claim at_least(past, future, higher, times) <= at_least(past, future, lower, times)
+  decreases past + future
+
+  at_least_is_in_range(past, future, lower, times)
+  if higher > 0 and future > 0 {
+    lower_rank_is_exceeded_more(past - 1, future, higher - 1, lower - 1, times)
+    lower_rank_is_exceeded_more(past, future - 1, higher, lower, times - 1)
+  }
+}
+
+// One more past year multiplies the total by (past + 1 + future) / (past + 1), and this count by no
+// more than that.
+pub proof fn another_reading_lowers_the_share(past: Int, future: Int, rank: Int, times: Int) {
+  require 0 <= rank <= past, future >= 0
+  claim at_least(past + 1, future, rank, times) * (past + 1)
+    <= at_least(past, future, rank, times) * (past + 1 + future)
+  decreases past + future
+
+  share_by_first_year(past + 1, future)
+  if rank > 0 and future > 0 and times > 0 {
+    another_reading_lowers_the_share(past - 1, future, rank - 1, times)
+    another_reading_lowers_the_share(past, future - 1, rank, times - 1)
+    lower_rank_is_exceeded_more(past, future, rank - 1, rank, times)
+  }
+}

@@ -1,0 +1,73 @@
+// A risk target, which ranks meet it, and how long a record it takes.
+import big { Integer }
+import ./chance { Chance }
+import ./odds { Count, Rank }
+import ./orderings
+
+// The chance of more than `allowed` exceedances in `years` years may be at most `risk`.
+pub data Target { years: Count, allowed: Count, risk: Chance }
+  where allowed < years and not risk.is_impossible()
+
+// Whether the reading at `rank` in a record of `past` readings meets the target.
+pub spec fn Target.is_met(self, past: Int, rank: Int) -> Bool {
+  @risk.is_at_least(
+    orderings.at_least(past, @years, rank, @allowed + 1),
+    orderings.total(past, @years),
+  )
+}
+
+pub fn Target.accepts(self, past: Integer, rank: Rank) -> Bool {
+  require past.compare(Integer.from_int(rank)) >= 0
+  claim result == @is_met(past.value(), rank)
+
+  odds.of_rank(past, @years, rank, @allowed + 1).at_least.is_at_most(@risk)
+}
+
+// Returns the fewest readings for which the one at `rank` meets the target.
+pub fn Target.shortest_record(self, rank: Rank) -> Integer {
+  claim result.value() >= rank and @is_met(result.value(), rank)
+  claim every shorter in rank..result.value() { not @is_met(shorter, rank) }
+
+  var too_short = Integer.from_int(rank - 1), enough = Integer.from_int(rank)
+  while not @accepts(enough, rank) {
+    invariant rank - 1 <= too_short.value() < enough.value()
+    invariant too_short.value() < rank or not @is_met(too_short.value(), rank)
+
+    too_short = enough
+    enough = enough.mul_int(2)
+  }
+
+  while too_short.add_int(1).compare(enough) < 0 {
+    invariant rank - 1 <= too_short.value() < enough.value()
+    invariant too_short.value() < rank or not @is_met(too_short.value(), rank)
+    invariant @is_met(enough.value(), rank)
+
+    middle = too_short.add(enough).shr(1)
+    if @accepts(middle, rank) { enough = middle } else { too_short = middle }
+  }
+
+  prove every shorter in rank..enough.value() { not @is_met(shorter, rank) } by {
+    @longer_record_is_safer(shorter, too_short.value(), rank)
+  }
+
+  enough
+}
+
+pub proof fn Target.higher_rank_is_safer(self, past: Int, higher: Int, lower: Int) {
+  require 1 <= higher <= lower <= past
+  claim if @is_met(past, lower) { @is_met(past, higher) }
+
+  orderings.lower_rank_is_exceeded_more(past, @years, higher, lower, @allowed + 1)
+}
+
+proof fn Target.longer_record_is_safer(self, shorter: Int, longer: Int, rank: Int) {
+  require 1 <= rank <= shorter <= longer
+  claim if @is_met(shorter, rank) { @is_met(longer, rank) }
+  decreases longer - shorter
+
+  if shorter < longer {
+    @longer_record_is_safer(shorter, longer - 1, rank)
+    orderings.another_reading_lowers_the_share(longer - 1, @years, rank, @allowed + 1)
+    orderings.share_by_first_year(longer, @years)
+  }
+}

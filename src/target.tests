@@ -1,0 +1,18 @@
+fn needed(years: Count, allowed: Count, risk: Str, rank: Rank = 1) -> Text {
+  limit = chance.parse(risk) else panic("the test's risk is invalid")
+  "{Target { years, allowed, risk: limit }.shortest_record(rank)}"
+}
+
+// The highest of n readings is exceeded in m years with chance m / (n + m).
+expect needed(20, 0, "10%") == "180"
+expect needed(20, 0, "9.999%") == "181"
+expect needed(20, 0, "4/11") == "35"
+expect needed(1, 0, "50%") == "1"
+expect needed(1_000_000_000_000, 0, "0.0000000001%") == "999999999999000000000000"
+
+// For two exceedances it's 20 * 19 / ((n + 20) * (n + 19)), which is 10.05% at 42 and 9.73% at 43.
+expect needed(20, 1, "10%") == "43"
+
+// The second highest is safe with chance n * (n - 1) / ((n + 20) * (n + 19)).
+expect needed(20, 0, "10%", rank: 2) == "371"
+expect needed(1, 0, "99%", rank: 3) == "3"
