@@ -23,10 +23,15 @@ pub fn Target.accepts(self, past: Integer, rank: Rank) -> Bool {
   odds.of_rank(past, @years, rank, @allowed + 1).at_least.is_at_most(@risk)
 }
 
+pub spec fn Target.is_shortest(self, past: Int, rank: Int) -> Bool {
+  past >= rank
+    and @is_met(past, rank)
+    and every shorter in rank..past { not @is_met(shorter, rank) }
+}
+
 // Returns the fewest readings for which the one at `rank` meets the target.
 pub fn Target.shortest_record(self, rank: Rank) -> Integer {
-  claim result.value() >= rank and @is_met(result.value(), rank)
-  claim every shorter in rank..result.value() { not @is_met(shorter, rank) }
+  claim @is_shortest(result.value(), rank)
 
   var too_short = Integer.from_int(rank - 1), enough = Integer.from_int(rank)
   while not @accepts(enough, rank) {
