@@ -6,6 +6,8 @@ import ./record { Reading }
 // `first_rank..=last_rank` in an order that nobody knows.
 pub data Level { reading: Reading, first_rank: Rank, last_rank: Rank } where first_rank <= last_rank
 
+pub fn Level.tie_size(self) -> Int { @last_rank - @first_rank + 1 }
+
 pub fn Level.is_tied(self) -> Bool { @first_rank < @last_rank }
 
 // The highest and the lowest place that a reading could have, once its ties are broken.

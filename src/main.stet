@@ -2,21 +2,42 @@
 import cli
 import io
 import system
+import ./chance
+import ./odds { Count }
 import ./record
 import ./report
+import ./target { Target }
 
 type Years = Int where it >= 1
 
-// Gives the exact odds that past yearly high waters will be exceeded. FILE has a line such as
-// 1990,3.42 for each year, and - is standard input.
+// Gives the exact odds that past yearly high waters will be exceeded, and the lowest of them that
+// meets a risk target. FILE has a line such as 1990,3.42 for each year, and - is standard input.
 data Options {
   file: cli.FileOrDash,
   years: Years = 20,    // how many years to look ahead
+  risk: Text = "10%",   // the largest acceptable risk over all those years, such as 2.5% or 1/40
+  allow: Count = 0,     // how many exceedances in those years are acceptable
   exact: Bool,          // show the odds as exact fractions
   missing: List<Text>,  // a reading that marks a missing year, such as -999
 }
 
-Options is cli.Cli { file as "FILE", missing as "--missing MARK" }
+Options is cli.Cli {
+  file as "FILE", risk as "--risk CHANCE", missing as "--missing MARK"
+}
+
+fn Options.target(self) -> Target {
+  risk = chance.parse(@risk)
+    else fail cli.invalid("highwater", "--risk has to be a chance, such as 10% or 1/10")
+  if risk.is_impossible() or risk.is_certain() {
+    fail cli.invalid("highwater", "--risk has to be above 0% and below 100%")
+  }
+
+  if @allow >= @years {
+    fail cli.invalid("highwater", "--allow has to be less than --years")
+  }
+
+  Target { years: @years, allowed: @allow, risk }
+}
 
 fn report_error(exit_code: u8, message: Str) -> u8 {
   io.report(exit_code, "highwater: {system.unquoted_line(message)}")
@@ -24,6 +45,7 @@ fn report_error(exit_code: u8, message: Str) -> u8 {
 
 fn main() -> u8 {
   options = cli.read<Options>("highwater") catch e { return cli.report(e) }
+  goal = options.target() catch e { return cli.report(e) }
   input = io.reader_or_stdin(options.file.path()).read_all() catch e {
     return report_error(2, "{e}")
   }
@@ -34,7 +56,7 @@ fn main() -> u8 {
   }
 
   notation: report.Notation = if options.exact { :fraction } else { :percent }
-  io.write_stdout(report.write(history, options.years, notation)) catch e {
+  io.write_stdout(report.write(history, goal, notation)) catch e {
     return report_error(3, "the report is incomplete: {e}")
   }
 

@@ -40,3 +40,35 @@ test "--years and --exact reach the table" with scenarios {
     expect run_command("pier.csv --years 0").exit_code == 2
   })
 }
+
+test "--risk and --allow set the target" with scenarios {
+  with_tool(() => {
+    expect run_command("pier.csv").stdout
+      .contains("at most a 10.00% (1/10) risk of any exceedance in the next 20 years.")
+    expect run_command("pier.csv --risk 2.5% --allow 2 --years 50").stdout
+      .contains("at most a 2.50% (1/40) risk of more than 2 exceedances in the next 50 years.")
+  })
+}
+
+test "a target that makes no sense is refused" with scenarios {
+  (options, message) = each(
+    ("--risk 0.1", "--risk has to be a chance, such as 10% or 1/10"),
+    ("--risk 101%", "--risk has to be a chance, such as 10% or 1/10"),
+    ("--risk 0%", "--risk has to be above 0% and below 100%"),
+    ("--risk 1/1", "--risk has to be above 0% and below 100%"),
+    ("--allow 20", "--allow has to be less than --years"),
+  )
+  with_tool(() => {
+    expect run_command("pier.csv {options}")
+      == CommandResult { exit_code: 2, stderr: "highwater: {message} (see --help)\n" }
+  })
+}
+
+test "missing years change nothing but the account of the record" with scenarios {
+  with_tool(() => {
+    full = run_command("-", input: "1,2\n2,5\n3,5\n4,6\n5,8").stdout
+    gappy = run_command("- --missing 99", input: "1,2\n2,\n3,5\n7,5\n8,99\n9,6\n50,8\n51,NA").stdout
+    expect full.contains("\nODDS\n")
+    expect full.cut_text("\nODDS\n").1 == gappy.cut_text("\nODDS\n").1
+  })
+}

@@ -1,10 +1,13 @@
 // Puts the results into words.
+import big { Integer }
 import unicode
 import unicode/wrapping
+import ./advice { Shortfall }
 import ./chance { Bounds, Chance }
 import ./levels { Level }
-import ./odds { Count, Event }
+import ./odds { Event }
 import ./record { Record }
+import ./target { Target }
 import ./trend { Trend }
 
 const page_width = 88.0
@@ -15,12 +18,35 @@ const significance = Chance(1, 20)
 // How the odds are shown.
 pub type Notation = percent | fraction
 
-pub fn write(record: Record, years: Count, notation: Notation) -> Text {
-  [
+const trend_warning = """
+  WARNING: The record shows a rising trend, so the assumption behind this recommendation,
+  that all orderings of the years are equally likely, is in doubt. The real risk may be
+  higher, and a longer record may not help.
+
+  """
+
+const untested_note = """
+  Note: This assumes that there's no rising trend, which this record couldn't be tested for.
+
+  """
+
+// The recommendation comes last, where a terminal leaves it in view.
+pub fn write(record: Record, target: Target, notation: Notation) -> Text {
+  claim if trend.measure(record).p_value.is_within(5, 100) { result.ends_with(trend_warning) }
+
+  measured = trend.measure(record)
+  sections = [
     record_section(record),
-    odds_section(record, years, notation),
-    trend_section(trend.measure(record), notation),
+    odds_section(record, target, notation),
+    trend_section(measured, notation),
+    advice_section(record, target),
   ].join("\n")
+
+  match measured.verdict(significance) {
+    :rising => sections + "\n" + trend_warning
+    :cannot_tell => sections + "\n" + untested_note
+    :no_rise_found => sections
+  }
 }
 
 fn paragraph(text: Str) -> Text {
@@ -45,7 +71,16 @@ fn record_section(record: Record) -> Text {
   "RECORD\n" + paragraph(text)
 }
 
-const columns: List<Event> = [:exactly(1), :exactly(2), :at_least(1), :at_least(2), :at_least(3)]
+// The event that the target limits always has a column.
+fn columns(target: Target) -> List<Event> {
+  var events: List<Event> = [:exactly(1), :exactly(2), :at_least(1), :at_least(2), :at_least(3)]
+  events.push_unique(target.breach())
+  events
+}
+
+fn bounds_at(level: Level, event: Event, record: Record, target: Target) -> Bounds {
+  event.bounds(record.readings.size, target.years, level.first_rank, level.last_rank)
+}
 
 fn heading(event: Event) -> Text {
   match event {
@@ -71,21 +106,20 @@ fn next_years(years: Int) -> Text {
   if years == 1 { "the next year" } else { "the next {years.with_commas()} years" }
 }
 
-fn odds_section(record: Record, years: Count, notation: Notation) -> Text {
+fn odds_section(record: Record, target: Target, notation: Notation) -> Text {
   ranked = levels.list(record.readings)
   var rows: List<List<Text>> = [["Level", "Rank"]]
-  for event in columns { rows[0].push(heading(event)) }
+  for event in columns(target) { rows[0].push(heading(event)) }
   for level in ranked {
     var row: List<Text> = [level.reading.written, ranks(level)]
-    for event in columns {
-      bounds = event.bounds(record.readings.size, years, level.first_rank, level.last_rank)
-      row.push(cell(bounds, notation))
+    for event in columns(target) {
+      row.push(cell(bounds_at(level, event, record, target), notation))
     }
 
     rows.push(row)
   }
 
-  var text = "How often each level will be exceeded in {next_years(years)}, "
+  var text = "How often each level will be exceeded in {next_years(target.years)}, "
   text.add("if all orderings of the past and future years are equally likely.")
   if ranked.any(level => level.is_tied()) {
     text.add(" Tied readings could hold their ranks in any order, so their rows give the least ")
@@ -112,4 +146,58 @@ fn trend_section(measured: Trend, notation: Notation) -> Text {
   })
 
   "TREND TEST\n" + paragraph(text)
+}
+
+fn advice_section(record: Record, target: Target) -> Text {
+  breach = if target.allowed == 0 {
+    "any exceedance"
+  } else {
+    "more than {target.allowed.with_noun("exceedance")}"
+  }
+
+  goal = "Target: at most a {target.risk.percent()} ({target.risk.fraction()}) risk of {breach} "
+    + "in {next_years(target.years)}."
+
+  finding = match advice.recommend(record.readings, target) {
+    :use_level(level) =>
+      "The lowest recorded level that meets the target is {level.reading.written}. "
+        + "Its risk is {risk_at(level, record, target)}."
+    :too_short(shortfall) => "The record is TOO SHORT to name a level that meets the target. "
+      + "Even its highest, {shortfall.highest.reading.written}, has a risk of "
+      + "{risk_at(shortfall.highest, record, target)}. "
+      + length_needed(shortfall, record.readings.size)
+  }
+
+  "RECOMMENDATION\n{paragraph(goal)}\n{paragraph(finding)}"
+}
+
+// This always gives the fraction, since a rounded risk can look equal to a target that it misses.
+fn risk_at(level: Level, record: Record, target: Target) -> Text {
+  bounds = bounds_at(level, target.breach(), record, target)
+  risk = "{bounds.percent()} ({bounds.fractions()})"
+  if not level.is_tied() { return risk }
+
+  "{risk}, depending on how its {level.tie_size()} tied readings rank"
+}
+
+fn length_needed(shortfall: Shortfall, past: Int) -> Text {
+  if not shortfall.highest.is_tied() {
+    return "The record needs {length(shortfall.needed, past)}, for its highest reading by then "
+      + "to meet the target."
+  }
+
+  "While they tie for the highest, the record needs {length(shortfall.needed_if_tied, past)}. "
+    + "With no tie for the highest, it needs {length(shortfall.needed, past)}."
+}
+
+fn length(needed: Integer, past: Int) -> Text {
+  more = needed.sub_int(past)
+  noun = if needed.to_int() == 1 { "reading" } else { "readings" }
+  remark = if more.sign() > 0 {
+    "{more.decimal().with_commas()} more than it has"
+  } else {
+    "which it has"
+  }
+
+  "{needed.decimal().with_commas()} {noun}, {remark}"
 }

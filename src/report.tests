@@ -1,8 +1,12 @@
 import ./helpers { record_of }
 
+fn goal(years: Int, risk: Chance = Chance(1, 10), allowed: Int = 0) -> Target {
+  Target { years, allowed, risk }
+}
+
 // Worked out by hand from the 15 orderings of 4 past years and 2 future ones.
 test "the table has a row for each level, with bounds for a tie" {
-  expect odds_section(record_of("2.5 3.1 1.9 2.50"), 2, :fraction) == """
+  expect odds_section(record_of("2.5 3.1 1.9 2.50"), goal(2), :fraction) == """
     ODDS
     How often each level will be exceeded in the next 2 years, if all orderings of the past
     and future years are equally likely. Tied readings could hold their ranks in any order,
@@ -17,7 +21,7 @@ test "the table has a row for each level, with bounds for a tie" {
 }
 
 test "a record with no ties has no bounds" {
-  expect odds_section(record_of("1 2"), 1, :percent) == """
+  expect odds_section(record_of("1 2"), goal(1), :percent) == """
     ODDS
     How often each level will be exceeded in the next year, if all orderings of the past and
     future years are equally likely.
@@ -55,3 +59,54 @@ expect trend_text("1 2 2", :percent) == """
   even a steady rise wouldn't bring that down to 5.00%.
 
   """
+
+test "the event that the target limits has a column" {
+  expect odds_section(record_of("1"), goal(9, allowed: 4), :fraction).ends_with("""
+    Level  Rank  Once  Twice  1 or more  2 or more  3 or more  5 or more
+        1     1  1/10   1/10       9/10        4/5       7/10        1/2
+
+    """)
+}
+
+expect advice_section(record_of("3 9 5 7.0"), goal(2, Chance(1, 4), allowed: 1)) == """
+  RECOMMENDATION
+  Target: at most a 25.00% (1/4) risk of more than 1 exceedance in the next 2 years.
+
+  The lowest recorded level that meets the target is 7.0. Its risk is 20.00% (1/5).
+
+  """
+
+expect advice_section(record_of("3 9 7 7"), goal(1, Chance(3, 5))).ends_with("""
+  The lowest recorded level that meets the target is 7. Its risk is 40.00-60.00% (2/5 to
+  3/5), depending on how its 2 tied readings rank.
+
+  """)
+
+expect advice_section(record_of("3 9 5 7"), goal(20, Chance(1, 100))) == """
+  RECOMMENDATION
+  Target: at most a 1.00% (1/100) risk of any exceedance in the next 20 years.
+
+  The record is TOO SHORT to name a level that meets the target. Even its highest, 9, has
+  a risk of 83.33% (5/6). The record needs 1,980 readings, 1,976 more than it has, for its
+  highest reading by then to meet the target.
+
+  """
+
+expect advice_section(record_of("3 9 9 7"), goal(1, Chance(1, 5))).ends_with("""
+  The record is TOO SHORT to name a level that meets the target. Even its highest, 9, has
+  a risk of 20.00-40.00% (1/5 to 2/5), depending on how its 2 tied readings rank. While
+  they tie for the highest, the record needs 9 readings, 5 more than it has. With no tie
+  for the highest, it needs 4 readings, which it has.
+
+  """)
+
+test "either kind of recommendation has the warning, just when the trend test fails" {
+  (risk, finding) = each((Chance(1, 2), "The lowest recorded"), (Chance(1, 100), "TOO SHORT"))
+  (heights, is_rising) = each(("1 2 3 5 4", true), ("2 1 3 5 4", false), ("5 4 3 2 1", false))
+  text = write(record_of(heights), goal(1, risk), each(:percent, :fraction))
+  expect text.contains(finding)
+  expect text.contains("WARNING") == is_rising
+  expect not text.contains("Note:")
+}
+
+expect write(record_of("1 2 3"), goal(1), :percent).ends_with(untested_note)

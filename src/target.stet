@@ -1,12 +1,14 @@
 // A risk target, which ranks meet it, and how long a record it takes.
 import big { Integer }
 import ./chance { Chance }
-import ./odds { Count, Rank }
+import ./odds { Count, Event, Rank }
 import ./orderings
 
 // The chance of more than `allowed` exceedances in `years` years may be at most `risk`.
 pub data Target { years: Count, allowed: Count, risk: Chance }
   where allowed < years and not risk.is_impossible()
+
+pub fn Target.breach(self) -> Event { :at_least(@allowed + 1) }
 
 // Whether the reading at `rank` in a record of `past` readings meets the target.
 pub spec fn Target.is_met(self, past: Int, rank: Int) -> Bool {

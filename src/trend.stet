@@ -22,7 +22,7 @@ pub fn Trend.verdict(self, significance: Chance) -> Verdict {
 
 pub fn measure(record: Record) -> Trend {
   pairs = count_pairs(record)
-  tie_sizes = levels.list(record.readings).map(level => level.last_rank - level.first_rank + 1)
+  tie_sizes = levels.list(record.readings).map(level => level.tie_size())
 
   // Every ordering has the same tied pairs, so more rising pairs means fewer falling ones.
   var as_steep = Integer.from_int(0)
