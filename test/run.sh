@@ -1,0 +1,38 @@
+#!/bin/sh
+# Runs the built program, $PROGRAM, on the example and on a very long record.
+set -eu
+example="$(dirname "$0")/../examples/harbour.csv"
+
+# Checks the report in the file out, ignoring where its lines wrap and how its columns are padded.
+expect_text() {
+  tr -s '\n ' '  ' < out | grep -qF -- "$1" || { echo "expected '$1' in:"; cat out; exit 1; }
+}
+
+"$PROGRAM" "$example" > out
+expect_text '35 readings, 1990 to 2026. Left out: 2 missing years (1998, 2013).'
+expect_text '4.28 1 23.57% 8.45% 36.36% 12.79% 4.35%'
+expect_text '3.49 16-18 0.03-0.12% 0.15-0.48% 99.98-100.00% 99.87-99.97% 99.39-99.82%'
+expect_text 'The record needs 180 readings, 145 more than it has'
+
+# The p-value was worked out separately, by convolving a Mann-Whitney distribution for each tie.
+"$PROGRAM" - --years 5 --risk 30% --exact < "$example" > out
+expect_text 35732049667484092011849161232627394201/53818478991594504842013809049600000000
+expect_text 'meets the target is 4.13. Its risk is 23.72% (37/156).'
+
+# A steady fall is the slowest record to test for a trend, and 400 years is longer than any tide
+# gauge has run. Only the highest reading's 20/420 is under 5%.
+awk 'BEGIN { for (i = 0; i < 400; i++) print 1600 + i "," 400 - i }' > long.csv
+"$PROGRAM" long.csv --risk 5% > out
+expect_text 'Of all orderings of these readings, 100% rise at least as often.'
+expect_text 'meets the target is 400. Its risk is 4.76% (1/21).'
+
+# The most years that can be asked for. At 10%, the record has to be nine times as long.
+"$PROGRAM" "$example" --years 9223372036854775807 > out
+expect_text 'The record needs 83,010,348,331,692,982,263 readings'
+
+if [ -w /dev/full ]; then
+  code=0
+  "$PROGRAM" "$example" > /dev/full 2> out || code=$?
+  [ "$code" = 3 ] || { echo "lost output should exit with 3, and not $code"; exit 1; }
+  expect_text 'the report is incomplete'
+fi
