@@ -35,7 +35,6 @@ pub fn of_rank(past: Integer, future: Count, rank: Rank, times: Count) -> Odds {
   claim is_share(result.at_least, orderings.at_least(n, future, rank, times), n, future)
 
   proof orderings.no_more_exceedances_than_years(n, future, rank, max(times, future + 1))
-  proof orderings.no_more_exceedances_than_years(n, future, rank, max(times, future) + 1)
   if times > future {
     return Odds { exactly: Chance(0, 1), at_least: Chance(0, 1) }
   }

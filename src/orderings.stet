@@ -74,6 +74,7 @@ pub proof fn ratio_to_next_count(past: Int, future: Int, rank: Int, times: Int) 
   claim exactly(past, future, rank, times + 1) * ((past + future - rank - times) * (times + 1))
     == exactly(past, future, rank, times) * ((rank + times) * (future - times))
 
+  // Both counts are products, and each factor changes by one future year.
   exactly_is_a_product(past, future, rank, times)
   exactly_is_a_product(past, future, rank, times + 1)
   share_by_first_year(rank - 1, times + 1)
@@ -91,6 +92,7 @@ pub proof fn lower_rank_is_exceeded_more(
   claim at_least(past, future, higher, times) <= at_least(past, future, lower, times)
   decreases past + future
 
+  // This settles rank 0, whose count is 0 unless `times` is.
   at_least_is_in_range(past, future, lower, times)
   if higher > 0 and future > 0 {
     lower_rank_is_exceeded_more(past - 1, future, higher - 1, lower - 1, times)
