@@ -4,7 +4,8 @@
 - **What does it mean for the trend test to fail?** Here it fails when it finds a rise: at most 5%
   of the orderings of the same readings rise as much as the record does. A fall never fails it.
 - **What is a risk target?** Here it's the largest acceptable chance that a level is exceeded in
-  even one of the coming years. A user may allow some exceedances. A risk equal to the target meets it.
+  even one of the coming years. A user may allow some exceedances. A risk equal to the target
+  meets it.
 - **Does "once, twice or more" mean exactly or at least?** The report gives both.
 - **Do ties put bounds on the trend test too?** Here they don't. The test counts the orderings of
   the readings as they are, so its result is exact, and a tied pair neither rises nor falls.
@@ -17,3 +18,22 @@
 5. The odds of a tied level lie between the stated bounds, however the tie is broken.
 6. A missing year counts for nothing, and a damaged line is never taken for a missing year.
 7. When the trend test fails, every recommendation warns me that its assumption is in doubt.
+
+## Other rules
+- Tied readings are taken to be rounded. The odds are about the true heights, which never tie, so a
+  future year that's recorded as equal to a level may or may not have exceeded it.
+- Heights tie if they're equal as numbers, as 3.1 and 3.10 are. The report spells a level as its
+  earliest year does.
+- A tied level is recommended only if its worst rank meets the target. If the highest level is tied
+  and misses it, the report gives two lengths: with that tie, and with none.
+- The length of record needed counts readings, and not calendar years. It's for the highest reading
+  of that longer record, which may be above today's.
+- If even a steady rise couldn't fail the trend test, as with three readings, the recommendation
+  says that its assumption couldn't be tested.
+- A single chance is rounded to the nearest 0.01%, and bounds are rounded outward. Only an
+  impossible event is shown as 0%, and only a certain one as 100%.
+- `--risk` needs a % or a /, since 0.5 could mean 50% or 0.5%. It's above 0% and below 100%, and
+  `--allow` is less than `--years`.
+- A line has just two cells, so a decimal comma is refused. So is a year that appears twice.
+- The first line is a header only if its first cell has no digit and its second isn't a number.
+- A number such as -999 is a real reading unless `--missing` names it, since levels can be negative.
