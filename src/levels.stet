@@ -27,6 +27,11 @@ pub spec fn Level.is_in(self, readings: [Reading]) -> Bool {
 }
 
 fn level_of(readings: [Reading], reading: Reading) -> Level {
+  claim result.reading == reading
+  claim result.first_rank == best_rank(readings, reading)
+  claim result.last_rank == worst_rank(readings, reading)
+
+  proof higher_tied_or_lower(readings, reading)
   above = readings.count(other => other.height.compare(reading.height) > 0)
   below = readings.count(other => other.height.compare(reading.height) < 0)
   Level { reading, first_rank: above + 1, last_rank: readings.size - below }
@@ -41,8 +46,76 @@ pub fn list(readings: [Reading]) -> List<Level> {
 
   claim every i in 0..result.size { result[0].last_rank <= result[i].last_rank }
 
+  // No height is left out or listed twice, and a tie has a rank for each of its readings.
+  claim every reading in readings {
+    any level in result { level.reading.height == reading.height }
+  }
+
+  claim every j in 0..result.size {
+    every i in 0..j {
+      result[i].reading.height.compare(result[j].reading.height) > 0
+    }
+  }
+
+  claim every level in result {
+    level.tie_size() == readings.count(reading => reading.height == level.reading.height)
+  }
+
   var levels = readings.map(reading => level_of(readings, reading))
+  prove every level in levels { level.is_in(readings) }
   levels.sort_by(level => level.last_rank)
+  prove every level in levels { level.is_in(readings) }
   levels.dedup_by(level => level.last_rank)
+
+  prove every j in 0..levels.size {
+    every i in 0..j { levels[i].last_rank < levels[j].last_rank }
+  }
+
+  prove every level in levels { level.is_in(readings) }
+  prove every level in levels {
+    level.tie_size() == readings.count(reading => reading.height == level.reading.height)
+  } by {
+    higher_tied_or_lower(readings, level.reading)
+  }
+
+  prove every reading in readings {
+    every level in levels {
+      (level.last_rank == worst_rank(readings, reading)) == (level.reading.height == reading.height)
+    }
+  } by {
+    ranks_follow_heights(readings, level.reading, reading)
+  }
+
+  prove every j in 0..levels.size {
+    every i in 0..j {
+      levels[i].reading.height.compare(levels[j].reading.height) > 0
+    }
+  } by {
+    ranks_follow_heights(readings, levels[i].reading, levels[j].reading)
+  }
+
   levels
+}
+
+// A higher reading always ranks above a lower one, and only equal heights tie.
+pub proof fn ranks_follow_heights(readings: [Reading], a: Reading, b: Reading) {
+  require readings.has(a), readings.has(b)
+  claim (worst_rank(readings, a) < worst_rank(readings, b)) == (a.height.compare(b.height) > 0)
+  claim (worst_rank(readings, a) == worst_rank(readings, b)) == (a.height == b.height)
+
+  if a.height.compare(b.height) > 0 { higher_ranks_above(readings, a, b) }
+  if b.height.compare(a.height) > 0 { higher_ranks_above(readings, b, a) }
+}
+
+proof fn higher_ranks_above(readings: [Reading], higher: Reading, lower: Reading) {
+  require higher.height.compare(lower.height) > 0
+  claim worst_rank(readings, higher) < best_rank(readings, lower)
+  claim if readings.has(lower) { best_rank(readings, lower) <= worst_rank(readings, lower) }
+}
+
+proof fn higher_tied_or_lower(readings: [Reading], reading: Reading) {
+  spec tied = readings.count(other => other.height == reading.height)
+  spec lower = readings.count(other => other.height.compare(reading.height) < 0)
+  claim worst_rank(readings, reading) == best_rank(readings, reading) - 1 + tied
+  claim worst_rank(readings, reading) + lower == readings.size
 }
