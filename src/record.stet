@@ -12,11 +12,12 @@ pub data Reading { year: Year, height: decimal.Unbounded, written: Text }
 pub data Record { readings: List<Reading>, first_year: Year, last_year: Year }
   where readings.size > 0
 
-pub table Mistake | message: Str {
-  not_two_cells   | "expected a year and a reading, as in 1990,3.42"
-  bad_year        | "the year isn't a whole number, such as 1990"
-  bad_reading     | "the reading isn't a number, such as 3.42 (leave it empty if it's missing)"
-  repeated_year   | "this year is already in the record"
+pub table Mistake   | message: Str {
+  not_two_cells     | "expected a year and a reading, as in 1990,3.42"
+  bad_year          | "the year isn't a whole number, such as 1990"
+  bad_reading       | "the reading isn't a number, such as 3.42 (leave it empty if it's missing)"
+  repeated_year     | "this year is already in the record"
+  return_in_comment | "this comment has a carriage return inside it, which may hide a line"
 }
 
 pub type RecordError = bad_line(line_number: Int, mistake: Mistake) | no_readings
@@ -34,10 +35,15 @@ type Row { line_number: Int, year: Text, reading: Text }
 fn parse_rows(text: Str) -> List<Row> {
   var rows = List<Row>()
   for index, line in text.trim_prefix("\u{feff}").lines() {
-    // A spreadsheet saves a blank row as a lone comma.
-    if line.trim() is "" | "," or line.trim().starts_with("#") { continue }
-
     line_number = index + 1
+
+    // A spreadsheet saves a blank row as a lone comma.
+    if line.trim() is "" | "," { continue }
+    if line.trim().starts_with("#") {
+      if line.trim().has('\r') { fail RecordError.bad_line(line_number, :return_in_comment) }
+      continue
+    }
+
     parsed = csv.rows(line, ',') catch _ { fail RecordError.bad_line(line_number, :not_two_cells) }
     [[year, reading]] = parsed else fail RecordError.bad_line(line_number, :not_two_cells)
     rows.push(Row { line_number, year: year.trim(), reading: reading.trim() })

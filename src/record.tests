@@ -35,6 +35,12 @@ test "a damaged line is refused, even if it's the first" {
   )
 }
 
+// An editor shows these as two lines, so 1990 would seem to be in the record.
+test "a comment can't hide a line behind a carriage return" {
+  expect parse("1989,1\n# new gauge\r1990,3.1\n1991,2") fails :bad_line(2, :return_in_comment)
+  expect parsed("# new gauge\r\r\n1990,3.1") == "1990=3.1"
+}
+
 test "a year may appear only once, even as missing" {
   expect parse("1990,1\n1990,{each("1", "2", "")}") fails :bad_line(2, :repeated_year)
 }
