@@ -67,14 +67,21 @@ fn Row.parse_height(self, missing_marks: [Text]) -> decimal.Unbounded? {
   if @reading.lower_ascii() is "" | "-" | "na" | "n/a" | "nan" { return none }
   if missing_marks.any(mark => is_same_mark(mark, @reading)) { return none }
 
-  height =
-    decimal.Unbounded.read(@reading) else fail RecordError.bad_line(@line_number, :bad_reading)
+  height = parse_number(@reading) else fail RecordError.bad_line(@line_number, :bad_reading)
   height
 }
 
 // A spreadsheet may have saved the mark -999 as -999.00.
 fn is_same_mark(mark: Str, cell: Str) -> Bool {
-  mark == cell or (decimal.Unbounded.read(mark) is some(n) and decimal.Unbounded.read(cell) == n)
+  mark == cell or (parse_number(mark) is some(n) and parse_number(cell) == n)
+}
+
+// The library clamps an exponent to this, which would put such numbers in the wrong order.
+const exponent_limit = 1 << 56
+
+fn parse_number(text: Str) -> decimal.Unbounded? {
+  if (try decimal.split(text)).exponent.abs() >= exponent_limit { return none }
+  decimal.Unbounded.read(text)
 }
 
 // `missing_marks` are further ways in which this record marks a missing year, such as -999.

@@ -35,6 +35,12 @@ test "a damaged line is refused, even if it's the first" {
   )
 }
 
+test "a number whose exponent can't be held exactly is refused, and matches no mark" {
+  expect parse("1990,1e{each("", "-")}99999999999999999999") fails :bad_line(1, :bad_reading)
+  expect parse("1990,1e72057594037927937", ["1e72057594037927938"]) fails :bad_line(1, :bad_reading)
+  expect parsed("1990,1e72057594037927935") == "1990=1e72057594037927935"
+}
+
 // An editor shows these as two lines, so 1990 would seem to be in the record.
 test "a comment can't hide a line behind a carriage return" {
   expect parse("1989,1\n# new gauge\r1990,3.1\n1991,2") fails :bad_line(2, :return_in_comment)
