@@ -1,6 +1,9 @@
 // Reads a record of yearly high waters, which has a line such as `1990,3.42` for each year.
+part record_format
+
 import csv
 import decimal
+import system
 
 pub type Year = i32
 
@@ -9,8 +12,15 @@ pub type Year = i32
 pub data Reading { year: Year, height: decimal.Unbounded, written: Text }
 
 // The readings are in order of year. `first_year` and `last_year` may be missing years.
-pub data Record { readings: List<Reading>, first_year: Year, last_year: Year }
-  where readings.size > 0
+pub type Record {
+  pub readonly readings: List<Reading>,
+  pub readonly first_year: Year,
+  pub readonly last_year: Year,
+} where readings.size > 0
+  claim every j in 0..@readings.size {
+    every i in 0..j { @readings[i].year < @readings[j].year }
+  }
+  claim every reading in @readings { @first_year <= reading.year <= @last_year }
 
 pub table Mistake   | message: Str {
   not_two_cells     | "expected a year and a reading, as in 1990,3.42"
@@ -32,9 +42,26 @@ pub fn RecordError.message(self) -> Text {
 // A line of the file that isn't blank or a comment.
 type Row { line_number: Int, year: Text, reading: Text }
 
+fn parse_row(line: Str, line_number: Int) -> Row {
+  claim succeeds == (cells_of(line) is some([_, _]))
+  claim if succeeds {
+    result.line_number == line_number and result.is_read_from(line)
+  }
+
+  parsed = csv.rows(line, ',') catch _ { fail RecordError.bad_line(line_number, :not_two_cells) }
+  [[year, reading]] = parsed else fail RecordError.bad_line(line_number, :not_two_cells)
+  Row { line_number, year: year.trim(), reading: reading.trim() }
+}
+
 fn parse_rows(text: Str) -> List<Row> {
+  spec all = text.trim_prefix("\u{feff}").lines()
+  claim succeeds == every line in all { is_well_formed(line) }
+  claim if succeeds { are_rows_of(result, all) }
+
   var rows = List<Row>()
   for index, line in text.trim_prefix("\u{feff}").lines() {
+    invariant are_rows_of(rows, all[..index])
+
     line_number = index + 1
 
     // A spreadsheet saves a blank row as a lone comma.
@@ -44,9 +71,7 @@ fn parse_rows(text: Str) -> List<Row> {
       continue
     }
 
-    parsed = csv.rows(line, ',') catch _ { fail RecordError.bad_line(line_number, :not_two_cells) }
-    [[year, reading]] = parsed else fail RecordError.bad_line(line_number, :not_two_cells)
-    rows.push(Row { line_number, year: year.trim(), reading: reading.trim() })
+    rows.push(parse_row(line, line_number))
   }
 
   rows
@@ -64,6 +89,11 @@ fn Row.parse_year(self) -> Year {
 
 // Returns none if the year is marked as missing.
 fn Row.parse_height(self, missing_marks: [Text]) -> decimal.Unbounded? {
+  claim succeeds == (@is_marked_missing(missing_marks) or number_in(@reading) is not none)
+  claim if succeeds {
+    result == if @is_marked_missing(missing_marks) { none } else { number_in(@reading) }
+  }
+
   if @reading.lower_ascii() is "" | "-" | "na" | "n/a" | "nan" { return none }
   if missing_marks.any(mark => is_same_mark(mark, @reading)) { return none }
 
@@ -80,15 +110,44 @@ fn is_same_mark(mark: Str, cell: Str) -> Bool {
 const exponent_limit = 1 << 56
 
 fn parse_number(text: Str) -> decimal.Unbounded? {
+  claim result == number_in(text)
+
   if (try decimal.split(text)).exponent.abs() >= exponent_limit { return none }
   decimal.Unbounded.read(text)
 }
 
 // `missing_marks` are further ways in which this record marks a missing year, such as -999.
 pub fn parse(text: Str, missing_marks: [Text] = []) -> Record {
+  // A record is accepted just if it has a reading, no damaged line and no repeated year.
+  claim if succeeds { parse_rows(text) succeeds }
+  claim if parse_rows(text) returns rows { succeeds == is_record(entries_of(rows), missing_marks) }
+
+  // Only a year that's marked as missing is left out, and no reading is made up.
+  claim if succeeds and parse_rows(text) returns rows {
+    are_readings_of(result.readings, entries_of(rows), missing_marks)
+      and result.spans(entries_of(rows))
+  }
+
+  rows = parse_rows(text)
+  has_header = rows.first() is some(first) and first.is_header()
+  from_entries(if has_header { rows[1..] } else { rows[..] }, missing_marks)
+}
+
+fn from_entries(entries: [Row], missing_marks: [Text]) -> Record {
+  claim succeeds == is_record(entries, missing_marks)
+  claim if succeeds { are_readings_of(result.readings, entries, missing_marks) }
+  claim if succeeds { result.spans(entries) }
+
   var readings = List<Reading>(), years = List<Year>(), seen = Set<Year>()
-  for index, row in parse_rows(text) {
-    if index == 0 and row.is_header() { continue }
+  for index, row in entries {
+    invariant are_sound(entries[..index], missing_marks)
+    invariant are_readings_of(readings, entries[..index], missing_marks)
+    invariant years.size == index and every i in 0..index { entries[i].is_for(years[i]) }
+    invariant every other: Year { seen.has(other) == years.has(other) }
+    invariant every reading in readings { years.has(reading.year) }
+    invariant every j in 0..readings.size {
+      every i in 0..j { readings[i].year != readings[j].year }
+    }
 
     year = row.parse_year()
     if seen.has(year) { fail RecordError.bad_line(row.line_number, :repeated_year) }
@@ -111,8 +170,25 @@ pub data Gap { first: Int, last: Int }
 
 // Returns the years that have no reading, whether they're marked as missing or have no line.
 pub fn Record.gaps(self) -> List<Gap> {
+  claim every year in @first_year..=@last_year {
+    (any gap in result { gap.first <= year <= gap.last })
+      != (any reading in @readings { reading.year == year })
+  }
+
+  claim every gap in result { @first_year <= gap.first <= gap.last <= @last_year }
+  claim result.sum(gap => gap.last - gap.first + 1) + @readings.size == @last_year - @first_year + 1
+
   var gaps = List<Gap>(), expected = Int(@first_year)
-  for reading in @readings {
+  for index, reading in @readings {
+    invariant expected == if index == 0 { Int(@first_year) } else { @readings[index - 1].year + 1 }
+    invariant every gap in gaps { @first_year <= gap.first <= gap.last < expected }
+    invariant every year in @first_year..expected {
+      (any gap in gaps { gap.first <= year <= gap.last })
+        != (any other in @readings { other.year == year })
+    }
+
+    invariant gaps.sum(gap => gap.last - gap.first + 1) + index == expected - @first_year
+
     if reading.year > expected {
       gaps.push(Gap { first: expected, last: Int(reading.year) - 1 })
     }

@@ -66,3 +66,39 @@ test "each year of a damaged record is a reading or in a gap, or the record is r
   missing = record.gaps().sum(gap => gap.last - gap.first + 1)
   expect record.readings.size + missing == Int(record.last_year) - record.first_year + 1
 }
+
+type Damage = overwrite | insert | delete
+
+fn damaged(text: Str, damage: Damage, at: Int, byte: u8) -> Text {
+  var bytes = copy text.bytes
+  match damage {
+    :overwrite => bytes[at] = byte
+    :insert => bytes.insert(at, byte)
+    :delete => _ = bytes.remove(at)
+  }
+
+  bytes.utf8_lossy()
+}
+
+// A line that now begins with # can't be told from one that was commented out.
+test "no damage to one byte loses a reading, unless it makes that line a comment" {
+  sample = each(
+    "year,level\n1990,3.1\n1991,NA\n\"1993\",-2e1\n1994,\n1995,-998\n",
+    "1990,3.1\r\n1991,-\r\n1992,\"-0.5\"\r\n1993,12",
+  )
+  damage = each(Damage.all)
+  for at in 0..sample.size {
+    for byte in 0..=255 {
+      text = damaged(sample, damage, at, u8(byte))
+      record = parse(text) catch RecordError(_) { continue }
+
+      comments = text.lines().count(line => line.starts_with("#") and line.has('9'))
+      expect record.readings.size + comments >= 3
+    }
+  }
+}
+
+test "a reading that's nearly a number or a missing mark is refused" {
+  cell = each("?", "--", ".", "+", "-.", "e1", "3e", "3 1", "3.1.2", "N", "NAB", "-999m", "\u{0}")
+  expect parse("1989,1\n1990,{cell}\n1991,2", ["-999"]) fails :bad_line(2, :bad_reading)
+}
