@@ -69,13 +69,25 @@ pub fn Chance.fraction(self) -> Text {
 // Returns the nearest percentage with two places, but never calls a possible event 0%, or an
 // uncertain one 100%.
 pub fn Chance.percent(self) -> Text {
+  spec part = @numerator.value()
+  spec whole = @denominator.value()
+  spec nearest = (part * 20_000 + whole) / (2 * whole)
+  claim if part == 0 { result == "0%" }
+  claim if part == whole { result == "100%" }
+  claim if part > 0 and nearest == 0 { result == "<0.01%" }
+  claim if part < whole and nearest == 10_000 { result == ">99.99%" }
+  claim if 0 < nearest < 10_000 { result == fixed_point_text(nearest, 2) + "%" }
+
+  proof @numerator.equals_by_value(@denominator)
   if @is_impossible() { return "0%" }
   if @is_certain() { return "100%" }
 
-  match @basis_points(:half_up) {
+  points = @basis_points(:half_up)
+  prove points == nearest
+  match points {
     0 => "<0.01%"
     10_000 => ">99.99%"
-    else => "{decimal.text(@basis_points(:half_up), 2)}%"
+    else => "{decimal.text(points, 2)}%"
   }
 }
 
@@ -84,12 +96,27 @@ pub data Bounds { low: Chance, high: Chance }
 
 fn Bounds.is_single(self) -> Bool { @high.is_at_most(@low) }
 
+// Whether the high end is above the low one.
+spec fn Bounds.is_range(self) -> Bool {
+  not @high.is_within(@low.numerator.value(), @low.denominator.value())
+}
+
 pub fn Bounds.fractions(self) -> Text {
+  claim result
+    == if @is_range() { "{@low.fraction()} to {@high.fraction()}" } else { @low.fraction() }
+
   if @is_single() { @low.fraction() } else { "{@low.fraction()} to {@high.fraction()}" }
 }
 
 // A range is rounded outward, so that what's shown still bounds the chance.
 pub fn Bounds.percent(self) -> Text {
+  spec low = @low.numerator.value() * 10_000 / @low.denominator.value()
+  spec high = (@high.numerator.value() * 10_000).ceil_div(@high.denominator.value())
+  claim if not @is_range() { result == @low.percent() }
+  claim if @is_range() {
+    result == fixed_point_text(low, 2) + "-" + fixed_point_text(high, 2) + "%"
+  }
+
   if @is_single() { return @low.percent() }
 
   "{decimal.text(@low.basis_points(:floor), 2)}-{decimal.text(@high.basis_points(:ceiling), 2)}%"

@@ -4,9 +4,10 @@ import unicode
 import unicode/wrapping
 import ./advice { Shortfall }
 import ./chance { Bounds, Chance }
-import ./levels { Level }
+import ./levels { Level, best_rank, worst_rank }
 import ./odds { Event }
-import ./record { Record }
+import ./orderings
+import ./record { Reading, Record }
 import ./target { Target }
 import ./trend { Trend }
 
@@ -32,6 +33,7 @@ const untested_note = """
 
 // The recommendation comes last, where a terminal leaves it in view.
 pub fn write(record: Record, target: Target, notation: Notation) -> Text {
+  claim result.contains(odds_section(record, target, notation))
   claim if trend.measure(record).p_value.is_within(5, 100) { result.ends_with(trend_warning) }
 
   measured = trend.measure(record)
@@ -73,12 +75,44 @@ fn record_section(record: Record) -> Text {
 
 // The event that the target limits always has a column.
 fn columns(target: Target) -> List<Event> {
+  claim result.has(:exactly(1)) and result.has(:exactly(2))
+  claim result.has(:at_least(2)) and result.has(target.breach())
+
   var events: List<Event> = [:exactly(1), :exactly(2), :at_least(1), :at_least(2), :at_least(3)]
   events.push_unique(target.breach())
   events
 }
 
+// Whether these are the least and the greatest chance of `event`, over every rank that `reading`
+// could have. For a reading that doesn't tie, both are its exact chance.
+spec fn are_bounds_for(
+  bounds: Bounds,
+  reading: Reading,
+  event: Event,
+  record: Record,
+  target: Target,
+) -> Bool {
+  past = record.readings.size
+  first = best_rank(record.readings, reading)
+  last = worst_rank(record.readings, reading)
+  all = orderings.total(past, target.years)
+  (every rank in first..=last {
+    bounds.low.is_within(event.count(past, target.years, rank), all)
+      and bounds.high.is_at_least(event.count(past, target.years, rank), all)
+  })
+    and (any rank in first..=last {
+      odds.is_share(bounds.low, event.count(past, target.years, rank), past, target.years)
+    })
+    and any rank in first..=last {
+      odds.is_share(bounds.high, event.count(past, target.years, rank), past, target.years)
+    }
+}
+
 fn bounds_at(level: Level, event: Event, record: Record, target: Target) -> Bounds {
+  claim if level.is_in(record.readings) {
+    are_bounds_for(result, level.reading, event, record, target)
+  }
+
   event.bounds(record.readings.size, target.years, level.first_rank, level.last_rank)
 }
 
@@ -92,6 +126,8 @@ fn heading(event: Event) -> Text {
 }
 
 fn cell(bounds: Bounds, notation: Notation) -> Text {
+  claim result == if notation == :percent { bounds.percent() } else { bounds.fractions() }
+
   match notation {
     :percent => bounds.percent()
     :fraction => bounds.fractions()
@@ -106,28 +142,52 @@ fn next_years(years: Int) -> Text {
   if years == 1 { "the next year" } else { "the next {years.with_commas()} years" }
 }
 
-fn odds_section(record: Record, target: Target, notation: Notation) -> Text {
-  ranked = levels.list(record.readings)
+fn odds_row(level: Level, record: Record, target: Target, notation: Notation) -> List<Text> {
+  spec events = columns(target)
+  claim result.size == 2 + events.size
+  claim result[0] == level.reading.written and result[1] == ranks(level)
+  claim every i, event in events {
+    result[2 + i] == cell(bounds_at(level, event, record, target), notation)
+  }
+
+  var row: List<Text> = [level.reading.written, ranks(level)]
+  for event in columns(target) {
+    row.push(cell(bounds_at(level, event, record, target), notation))
+  }
+
+  row
+}
+
+// The headings, and then a row for each level.
+fn odds_rows(record: Record, target: Target, notation: Notation) -> List<List<Text>> {
+  spec ranked = levels.list(record.readings)
+  spec events = columns(target)
+  claim result.size == 1 + ranked.size
+  claim result[0].size == 2 + events.size
+  claim every i, event in events { result[0][2 + i] == heading(event) }
+  claim every i, level in ranked { result[1 + i] == odds_row(level, record, target, notation) }
+
   var rows: List<List<Text>> = [["Level", "Rank"]]
   for event in columns(target) { rows[0].push(heading(event)) }
-  for level in ranked {
-    var row: List<Text> = [level.reading.written, ranks(level)]
-    for event in columns(target) {
-      row.push(cell(bounds_at(level, event, record, target), notation))
-    }
+  for level in levels.list(record.readings) { rows.push(odds_row(level, record, target, notation)) }
+  rows
+}
 
-    rows.push(row)
-  }
+fn aligned(rows: [List<Text>]) -> Text {
+  unicode.format_table(rows, List.filled(rows[0].size, unicode.Align.right))
+}
+
+fn odds_section(record: Record, target: Target, notation: Notation) -> Text {
+  claim result.ends_with(aligned(odds_rows(record, target, notation)))
 
   var text = "How often each level will be exceeded in {next_years(target.years)}, "
   text.add("if all orderings of the past and future years are equally likely.")
-  if ranked.any(level => level.is_tied()) {
+  if levels.list(record.readings).any(level => level.is_tied()) {
     text.add(" Tied readings could hold their ranks in any order, so their rows give the least ")
     text.add("and the greatest chance among those ranks.")
   }
 
-  alignments = List.filled(rows[0].size, unicode.Align.right)
-  "ODDS\n{paragraph(text)}\n{unicode.format_table(rows, alignments)}"
+  "ODDS\n{paragraph(text)}\n{aligned(odds_rows(record, target, notation))}"
 }
 
 fn trend_section(measured: Trend, notation: Notation) -> Text {
