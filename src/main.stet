@@ -26,6 +26,10 @@ Options is cli.Cli {
 }
 
 fn Options.target(self) -> Target {
+  claim if succeeds {
+    result.years == @years and result.allowed == @allow and chance.parse(@risk) == result.risk
+  }
+
   risk = chance.parse(@risk)
     else fail cli.invalid("highwater", "--risk has to be a chance, such as 10% or 1/10")
   if risk.is_impossible() or risk.is_certain() {
@@ -44,6 +48,21 @@ fn report_error(exit_code: u8, message: Str) -> u8 {
 }
 
 fn main() -> u8 {
+  // The report is for the input and the options that were read, and is printed whole.
+  claim before io.write_stdout(printed) {
+    any cli.read<Options>(_, _, _, _, _) returned given {
+      any io.Reader.read_all(_, _) returned contents {
+        record.parse(contents.utf8_lossy(), given.missing) returns parsed
+          and given.target() returns wanted
+          and printed
+            == report.write(parsed, wanted, if given.exact { :fraction } else { :percent })
+      }
+    }
+  }
+
+  claim if record.parse returned _ { (result == 0) == (io.write_stdout returned _) }
+  claim never uses Stdout except [cli.read, cli.report, io.write_stdout]
+
   options = cli.read<Options>("highwater") catch e { return cli.report(e) }
   goal = options.target() catch e { return cli.report(e) }
   input = io.reader_or_stdin(options.file.path()).read_all() catch e {

@@ -34,7 +34,14 @@ const untested_note = """
 // The recommendation comes last, where a terminal leaves it in view.
 pub fn write(record: Record, target: Target, notation: Notation) -> Text {
   claim result.contains(odds_section(record, target, notation))
+  claim result.contains(trend_section(trend.measure(record), notation))
+  claim result.contains(advice_section(record, target))
   claim if trend.measure(record).p_value.is_within(5, 100) { result.ends_with(trend_warning) }
+
+  // Advice is never given without a caution if the water has never once been lower than before.
+  claim if trend.pairs_with(record.readings, -1) == 0 {
+    result.ends_with(trend_warning) or result.ends_with(untested_note)
+  }
 
   measured = trend.measure(record)
   sections = [
@@ -209,6 +216,8 @@ fn trend_section(measured: Trend, notation: Notation) -> Text {
 }
 
 fn advice_section(record: Record, target: Target) -> Text {
+  claim result.ends_with(paragraph(finding(record, target)))
+
   breach = if target.allowed == 0 {
     "any exceedance"
   } else {
@@ -218,7 +227,24 @@ fn advice_section(record: Record, target: Target) -> Text {
   goal = "Target: at most a {target.risk.percent()} ({target.risk.fraction()}) risk of {breach} "
     + "in {next_years(target.years)}."
 
-  finding = match advice.recommend(record.readings, target) {
+  "RECOMMENDATION\n{paragraph(goal)}\n{paragraph(finding(record, target))}"
+}
+
+fn finding(record: Record, target: Target) -> Text {
+  spec chosen = advice.recommend(record.readings, target)
+  claim if chosen is :use_level(level) {
+    result.starts_with(
+      "The lowest recorded level that meets the target is {level.reading.written}. "
+    ) and result.ends_with(" {risk_at(level, record, target)}.")
+  }
+
+  claim if chosen is :too_short(shortfall) {
+    result.starts_with("The record is TOO SHORT")
+      and result.contains(risk_at(shortfall.highest, record, target))
+      and result.ends_with(length_needed(shortfall, record.readings.size))
+  }
+
+  match advice.recommend(record.readings, target) {
     :use_level(level) =>
       "The lowest recorded level that meets the target is {level.reading.written}. "
         + "Its risk is {risk_at(level, record, target)}."
@@ -227,12 +253,13 @@ fn advice_section(record: Record, target: Target) -> Text {
       + "{risk_at(shortfall.highest, record, target)}. "
       + length_needed(shortfall, record.readings.size)
   }
-
-  "RECOMMENDATION\n{paragraph(goal)}\n{paragraph(finding)}"
 }
 
 // This always gives the fraction, since a rounded risk can look equal to a target that it misses.
 fn risk_at(level: Level, record: Record, target: Target) -> Text {
+  spec of_breach = bounds_at(level, target.breach(), record, target)
+  claim result.starts_with("{of_breach.percent()} ({of_breach.fractions()})")
+
   bounds = bounds_at(level, target.breach(), record, target)
   risk = "{bounds.percent()} ({bounds.fractions()})"
   if not level.is_tied() { return risk }
@@ -241,6 +268,13 @@ fn risk_at(level: Level, record: Record, target: Target) -> Text {
 }
 
 fn length_needed(shortfall: Shortfall, past: Int) -> Text {
+  claim result.contains("needs {length(shortfall.needed, past)}")
+  claim if shortfall.highest.is_tied() {
+    result.starts_with(
+      "While they tie for the highest, the record needs {length(shortfall.needed_if_tied, past)}"
+    )
+  }
+
   if not shortfall.highest.is_tied() {
     return "The record needs {length(shortfall.needed, past)}, for its highest reading by then "
       + "to meet the target."
@@ -251,6 +285,8 @@ fn length_needed(shortfall: Shortfall, past: Int) -> Text {
 }
 
 fn length(needed: Integer, past: Int) -> Text {
+  claim result.starts_with("{needed.decimal().with_commas()} reading")
+
   more = needed.sub_int(past)
   noun = if needed.to_int() == 1 { "reading" } else { "readings" }
   remark = if more.sign() > 0 {

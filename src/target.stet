@@ -8,7 +8,11 @@ import ./orderings
 pub data Target { years: Count, allowed: Count, risk: Chance }
   where allowed < years and not risk.is_impossible()
 
-pub fn Target.breach(self) -> Event { :at_least(@allowed + 1) }
+pub fn Target.breach(self) -> Event {
+  claim result is :at_least(times) and times == @allowed + 1
+
+  :at_least(@allowed + 1)
+}
 
 // Whether the reading at `rank` in a record of `past` readings meets the target.
 pub spec fn Target.is_met(self, past: Int, rank: Int) -> Bool {
