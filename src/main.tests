@@ -1,5 +1,7 @@
 // These tests run the real main on a simulated machine.
+import random
 import server/scenarios { CommandResult, run_command }
+import ./model { Ratio }
 
 fn with_tool(scene: fn()) {
   scenarios.run(
@@ -71,4 +73,158 @@ test "missing years change nothing but the account of the record" with scenarios
     expect full.contains("\nODDS\n")
     expect full.cut_text("\nODDS\n").1 == gappy.cut_text("\nODDS\n").1
   })
+}
+
+// What a user asks. `percent` is the risk.
+data Question { heights: List<Int>, years: Int, allowed: Int, percent: Int, is_exact: Bool }
+
+// Writes the heights as a file whose lines are out of order, and which has missing years.
+fn untidy_file(heights: [Int], edit rng: random.Rng) -> Text {
+  var lines = List<Text>(), year = 1900
+  for height in heights {
+    if rng.below(6) == 0 {
+      lines.push("{year},{rng.choice(["", "NA", "-999"]) else ""}")
+    }
+
+    year += 2
+    lines.push("{year - 1},{height}")
+  }
+
+  rng.shuffle(edit lines)
+  "year,level\n" + lines.join("\n")
+}
+
+// The chance of an event at each rank that `height` could have.
+fn Question.chances(self, height: Int, times: Int, or_more: Bool) -> List<Ratio> {
+  above = @heights.count(other => other > height)
+  List.filled_by(@heights.count(other => other == height), i => if or_more {
+    model.at_least(@heights.size, @years, above + i + 1, times)
+  } else {
+    model.exactly(@heights.size, @years, above + i + 1, times)
+  })
+}
+
+fn Question.table(self) -> Text {
+  var columns: List<(Int, Bool)> = [(1, false), (2, false), (1, true), (2, true), (3, true)]
+  var text = "Level Rank Once Twice 1 or more 2 or more 3 or more"
+  if @allowed > 2 {
+    columns.push((@allowed + 1, true))
+    text.add(" {@allowed + 1} or more")
+  }
+
+  var above = 0
+  for tie in @heights.sorted().reversed().chunks_by(height => height) {
+    text.add(" {tie[0]} {above + 1}")
+    above += tie.size
+    if tie.size > 1 { text.add("-{above}") }
+    for (times, or_more) in columns {
+      text.add(" {model.show(@chances(tie[0], times, or_more), @is_exact)}")
+    }
+  }
+
+  text
+}
+
+fn Question.is_too_risky(self, chance: Ratio) -> Bool {
+  chance.is_above(model.ratio(@percent, 100))
+}
+
+fn Question.risk(self, height: Int) -> Text {
+  risks = @chances(height, @allowed + 1, true)
+  text = "{model.show(risks, false)} ({model.show(risks, true)})"
+  if risks.size == 1 {
+    text
+  } else {
+    "{text}, depending on how its {risks.size} tied readings rank"
+  }
+}
+
+fn Question.length(self, rank: Int) -> Text {
+  var needed = rank
+  while @is_too_risky(model.at_least(needed, @years, rank, @allowed + 1)) { needed += 1 }
+
+  more = needed - @heights.size
+  remark = if more > 0 { "{more.with_commas()} more than it has" } else { "which it has" }
+  "{needed.with_noun("reading")}, {remark}"
+}
+
+fn Question.recommendation(self) -> Text {
+  for height in @heights.sorted() {
+    if not @chances(height, @allowed + 1, true).any(risk => @is_too_risky(risk)) {
+      return "The lowest recorded level that meets the target is {height}. "
+        + "Its risk is {@risk(height)}."
+    }
+  }
+
+  highest = @heights.max() else panic("a record has a reading")
+  tied = @heights.count(height => height == highest)
+  start = "The record is TOO SHORT to name a level that meets the target. "
+    + "Even its highest, {highest}, has a risk of {@risk(highest)}."
+  if tied == 1 {
+    return "{start} The record needs {@length(1)}, for its highest reading by then to meet the "
+      + "target."
+  }
+
+  "{start} While they tie for the highest, the record needs {@length(tied)}. "
+    + "With no tie for the highest, it needs {@length(1)}."
+}
+
+// Runs the command, and compares the numbers that it prints with the model's.
+fn check_report(question: Question, seed: u64) {
+  var rng = random.new(seed)
+  heights = question.heights
+  run = run_command(
+    "- --missing -999 --years {question.years} --allow {question.allowed} "
+      + "--risk {question.percent}%{if question.is_exact { " --exact" } else { "" }}",
+    input: untidy_file(heights, edit rng),
+  )
+  expect run.exit_code == 0
+
+  printed = run.stdout.words().list().join(" ")
+  p_value = model.p_value(heights)
+  expect printed.starts_with("RECORD {heights.size} readings, ")
+  expect printed.contains(
+    " {question.table()} TREND TEST Pairs of years: {model.pairs(heights, 1)} rising, "
+      + "{model.pairs(heights, -1)} falling, {model.pairs(heights, 0)} tied. Of all orderings of "
+      + "these readings, {model.show([p_value], question.is_exact)} rise at least as often. "
+  )
+
+  (_, ending) = printed.cut_text(" {question.recommendation()}")
+  is_rising = not p_value.is_above(model.ratio(5, 100))
+  expect ending is some(caution) and caution.starts_with(" WARNING: ") == is_rising
+  expect printed.contains("the test FAILS") == is_rising
+}
+
+test "the report on a record of a real size agrees with a plain model" (seed: u64) with scenarios {
+  set_time_limit(120s)
+  var rng = random.new(seed)
+
+  // A narrow spread gives long ties, and a drift puts the p-value on either side of 5%.
+  spread = rng.choice([2, 4, 10, 40]) else 1
+  drift = rng.between(-1, 3)
+  heights = List.filled_by(rng.between(35, 45), i => rng.below(spread) + i * drift * spread / 200)
+  years = rng.between(1, 20)
+  question = Question {
+    heights,
+    years,
+    allowed: rng.below(min(years, 5)),
+    percent: rng.between(10, 95),
+    is_exact: rng.below(2) == 0,
+  }
+
+  with_tool(() => check_report(question, seed))
+}
+
+test "a long tie is reported over all of its ranks, wherever it is" with scenarios {
+  heights: List<Int> =
+    each([9, 5, 5, 1, 5, 5], [5, 5, 5, 5, 5, 1], [1, 1, 1, 1, 1, 1, 9], [5, 5, 5, 5])
+  question = Question {
+    heights,
+    years: 3,
+    allowed: 1,
+    percent: each(5, 80),
+    is_exact: each(true, false),
+  }
+
+  with_tool(() => check_report(question, 1))
 }
