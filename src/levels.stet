@@ -31,7 +31,6 @@ fn level_of(readings: [Reading], reading: Reading) -> Level {
   claim result.first_rank == best_rank(readings, reading)
   claim result.last_rank == worst_rank(readings, reading)
 
-  proof higher_tied_or_lower(readings, reading)
   above = readings.count(other => other.height.compare(reading.height) > 0)
   below = readings.count(other => other.height.compare(reading.height) < 0)
   Level { reading, first_rank: above + 1, last_rank: readings.size - below }
@@ -104,6 +103,8 @@ pub proof fn ranks_follow_heights(readings: [Reading], a: Reading, b: Reading) {
   claim (worst_rank(readings, a) == worst_rank(readings, b)) == (a.height == b.height)
 
   if a.height.compare(b.height) > 0 { higher_ranks_above(readings, a, b) }
+
+  // The other way round is the same.
   if b.height.compare(a.height) > 0 { higher_ranks_above(readings, b, a) }
 }
 

@@ -60,6 +60,7 @@ fn parse_rows(text: Str) -> List<Row> {
 
   var rows = List<Row>()
   for index, line in text.trim_prefix("\u{feff}").lines() {
+    // No line so far has been dropped.
     invariant are_rows_of(rows, all[..index])
 
     line_number = index + 1
@@ -144,7 +145,6 @@ fn from_entries(entries: [Row], missing_marks: [Text]) -> Record {
     invariant are_readings_of(readings, entries[..index], missing_marks)
     invariant years.size == index and every i in 0..index { entries[i].is_for(years[i]) }
     invariant every other: Year { seen.has(other) == years.has(other) }
-    invariant every reading in readings { years.has(reading.year) }
     invariant every j in 0..readings.size {
       every i in 0..j { readings[i].year != readings[j].year }
     }

@@ -53,7 +53,6 @@ pub fn measure(record: Record) -> Trend {
 
   pairs = count_pairs(record.readings)
   tie_sizes = levels.list(record.readings).map(level => level.tie_size())
-  prove tie_sizes == sizes
   proof shuffles.one_ordering_never_falls(tie_sizes)
 
   // Every ordering has the same tied pairs, so more rising pairs means fewer falling ones.
@@ -71,6 +70,7 @@ fn count_pairs(readings: [Reading]) -> Pairs {
 
   var pairs = Pairs {}
   for index, later in readings {
+    // The pairs among the earlier years are counted, and this adds those that end in `later`.
     invariant pairs.are_of(readings[..index])
 
     spec start = pairs
@@ -90,8 +90,6 @@ fn count_pairs(readings: [Reading]) -> Pairs {
         else => pairs.tied += 1
       }
     }
-
-    prove readings[..index + 1][..index] == readings[..index]
   }
 
   pairs
@@ -104,7 +102,6 @@ fn count_orderings(sizes: [Int]) -> Integer {
   claim result.value() == shuffles.total(sizes)
 
   var count = Integer.from_int(1), placed = 0
-  proof shuffles.placing_starts(sizes)
   for level, size in sizes {
     invariant placed == shuffles.placed(sizes, level, 0).sum()
     invariant count.value() == shuffles.total(shuffles.placed(sizes, level, 0))
@@ -164,6 +161,8 @@ fn orderings_by_falling_pairs(sizes: [Int], most: Size) -> List<Integer> {
   proof shuffles.placing_starts(sizes)
   for level, size in sizes {
     invariant placed == shuffles.placed(sizes, level, 0).sum()
+
+    // `counts` is right for the readings that have been placed.
     invariant are_counts(counts, shuffles.placed(sizes, level, 0), most)
 
     for place in 1..size + 1 {
@@ -176,7 +175,6 @@ fn orderings_by_falling_pairs(sizes: [Int], most: Size) -> List<Integer> {
       proof shuffles.untied_pairs_with_one_more(after, level)
       placed += 1
       counts.grow_to(min(counts.size + placed - place, most + 1), Integer.from_int(0))
-      prove counts.size == min(shuffles.untied_pairs(after), most) + 1
       prove every falls in 0..counts.size {
         counts[falls].value() == shuffles.exactly(before, falls)
       } by {
@@ -213,10 +211,6 @@ fn multiply_by_factor(edit polynomial: [Integer], power: Int) {
   claim is_product(polynomial, old polynomial, power)
 
   for i in reverse power..polynomial.size {
-    invariant every j in 0..min(i, polynomial.size) {
-      polynomial[j].value() == (old polynomial)[j].value()
-    }
-
     invariant every j in i..polynomial.size {
       polynomial[j].value() == (old polynomial)[j].value() - coefficient(old polynomial, j - power)
     }

@@ -21,7 +21,6 @@ pub proof fn total_with_one_more(sizes: [Int], level: Int) {
   claim total(sizes) * sizes[level] == total(without_one(sizes, level)) * sizes.sum()
   decreases (max(sizes.sum(), 0), sizes.size + 1)
 
-  parts_of_sizes(sizes, level)
   total_of_highest(sizes, level, sizes.size)
 }
 
@@ -34,7 +33,6 @@ proof fn total_of_highest(sizes: [Int], level: Int, levels: Int) {
 
   if levels > 0 {
     other = levels - 1
-    parts_of_sizes(sizes, level)
     parts_of_sizes(sizes, other)
     total_of_highest(sizes, level, other)
     if other != level and sizes[other] > 0 {
@@ -56,7 +54,6 @@ pub proof fn at_most_with_one_more(sizes: [Int], level: Int, falls: Int) {
 
   decreases (max(sizes.sum(), 0), sizes.size + 1)
 
-  parts_of_sizes(sizes, level)
   at_most_of_highest(sizes, level, falls, sizes.size)
 }
 
@@ -75,10 +72,11 @@ proof fn at_most_of_highest(sizes: [Int], level: Int, falls: Int, levels: Int) {
     other = levels - 1
     left = falls - sizes[..other].sum()
     parts_of_sizes(sizes, level)
-    parts_of_sizes(sizes, other)
     at_most_of_highest(sizes, level, falls, other)
     if other != level and sizes[other] > 0 {
       either_order(sizes, level, other)
+
+      // Taking out the two readings in either order leaves the same ones, so the two agree.
       at_most_with_one_more(without_one(sizes, other), level, left)
       at_most_with_one_more(fewer, other, left)
     }
@@ -91,12 +89,7 @@ pub proof fn untied_pairs_with_one_more(sizes: [Int], level: Int) {
   decreases sizes.size
 
   last = sizes.size - 1
-  if level < last {
-    untied_pairs_with_one_more(sizes[..last], level)
-    prove without_one(sizes, level)[..last] == without_one(sizes[..last], level)
-  } else {
-    prove without_one(sizes, level)[..last] == sizes[..last]
-  }
+  if level < last { untied_pairs_with_one_more(sizes[..last], level) }
 }
 
 pub proof fn no_readings(sizes: [Int]) {
@@ -104,10 +97,7 @@ pub proof fn no_readings(sizes: [Int]) {
   claim untied_pairs(sizes) == 0
   decreases sizes.size
 
-  if sizes.size > 0 {
-    parts_of_sizes(sizes, sizes.size - 1)
-    no_readings(sizes[..sizes.size - 1])
-  }
+  if sizes.size > 0 { no_readings(sizes[..sizes.size - 1]) }
 }
 
 // An ordering has from 0 to `untied_pairs` falling pairs.
@@ -131,7 +121,6 @@ proof fn range_of_highest(sizes: [Int], falls: Int, levels: Int) {
 
   if levels > 0 {
     last = levels - 1
-    parts_of_sizes(sizes, last)
     range_of_highest(sizes, falls, last)
     if sizes[last] > 0 {
       untied_pairs_with_one_more(sizes, last)
@@ -154,7 +143,6 @@ pub proof fn one_ordering_never_falls(sizes: [Int]) {
   decreases max(sizes.sum(), 0)
 
   if sizes.find_where(size => size > 0) is some(level) {
-    parts_of_sizes(sizes, level)
     at_most_with_one_more(sizes, level, 0)
     range_of_falls(sizes, -sizes[level])
     range_of_falls(without_one(sizes, level), -sizes.sum())
@@ -181,8 +169,6 @@ pub proof fn placing_starts(sizes: [Int]) {
   claim start.sum() == 0 and untied_pairs(start) == 0
   claim total(start) == 1 and exactly(start, 0) == 1
   claim placed(sizes, sizes.size, 0) == sizes
-
-  no_readings(start)
 }
 
 pub proof fn placing_one(sizes: [Int], level: Int, count: Int) {
@@ -193,9 +179,6 @@ pub proof fn placing_one(sizes: [Int], level: Int, count: Int) {
   claim are_sizes(before) and are_sizes(after)
   claim without_one(after, level) == before
   claim count == after[level] <= after.sum() == before.sum() + 1
-
-  prove without_one(after, level) == before
-  parts_of_sizes(after, level)
 }
 
 pub proof fn placing_moves_on(sizes: [Int], level: Int) {

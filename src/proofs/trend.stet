@@ -31,9 +31,6 @@ proof fn counts_with_one_more(
     shuffles.at_most_with_one_more(sizes, level, falls)
     shuffles.at_most_with_one_more(sizes, level, falls - 1)
     shuffles.none_out_of_range(sizes, falls - sizes[level])
-    shuffles.none_out_of_range(fewer, falls - sizes.sum())
-    prove coefficient(now, falls - sizes[level]) == shuffles.exactly(sizes, falls - sizes[level])
     prove coefficient(was, falls - sizes.sum()) == shuffles.exactly(fewer, falls - sizes.sum())
-    prove now[falls].value() == shuffles.exactly(sizes, falls)
   }
 }
