@@ -9,6 +9,9 @@
 - **Does "once, twice or more" mean exactly or at least?** The report gives both.
 - **Do ties put bounds on the trend test too?** Here they don't. The test counts the orderings of
   the readings as they are, so its result is exact, and a tied pair neither rises nor falls.
+- **Should a last line such as `1990,` be refused if it has no line ending?** It could be a file that
+  was cut short. Here it's a missing year, since many editors leave off the last line ending, and
+  the report lists it as left out. So is a year whose line begins with `#`, if it's between others.
 
 ## Rules that must always hold
 1. The odds are exact: each is the share of all orderings of past and future years in which it happens.

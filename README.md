@@ -47,19 +47,61 @@ under a second, 500 a few seconds, and 1,000 a minute or more and up to 600 MB.
 
 ## What's proved, and what's tested
 
-Proved, for every calculation that finishes:
+The proofs cover every calculation that finishes. They don't rule out a panic, or say how long one
+takes, and they assume what Stet's libraries claim, such as those for big integers and CSV.
 
+Proved, of the record:
+
+- It's accepted just if it has a reading, no damaged line and no repeated year.
+  [src/record_format.stet](src/record_format.stet) defines a sound line.
+- Every line gives a reading unless it's blank, a comment, the header or marked as missing, and
+  there are no other readings. They're in order of year.
+- The years that are found to be missing are just those with no reading, from the first year of the
+  file to the last.
+
+Proved, of the calculations, which depend only on the readings' heights and their order:
+
+- Each height is listed once, from the highest down, with a rank for each reading that has it.
 - The odds worked out for a rank are exactly the share of all orderings in which the event happens.
   [src/orderings.stet](src/orderings.stet) defines those counts, with no formula.
 - The bounds worked out for a tie are the least and the greatest odds among its ranks.
+- The p-value is exactly the share of the readings' orderings that have no more falling pairs than
+  the record, at any length and with any ties. [src/shuffles.stet](src/shuffles.stet) defines those
+  counts, with no formula. The counts of rising, falling and tied pairs are right too.
 - The level that's chosen is one of the readings. It meets the target however its ties are broken,
   and no reading that ranks below it is sure to.
 - The record is found too short only if no reading is sure to meet the target, and the length
   that's worked out is the shortest that would do.
-- If the trend test's p-value is 5% or less, the report ends with the warning.
+
+Proved, of the report:
+
+- The table has a row for each level, and each cell is made from the bounds for its own level and
+  its column's event, over every rank of a tie.
+- A percentage is rounded to the nearest 0.01%, and a range is rounded outward. Only an impossible
+  event is 0%, and only a certain one is 100%.
+- The recommendation names the level that was chosen and its risk, or else says that the record is
+  too short, and gives the lengths that were worked out.
+- If the p-value is 5% or less, the report ends with the warning. If no reading is lower than an
+  earlier one, it ends with the warning, or says that the record couldn't be tested.
+- The command prints the report for the bytes and the options that it read. Once it has accepted a
+  record, it exits with 0 just if the report was written.
 
 Only tested:
 
-- The p-value itself, against lists of every ordering of short records.
-- Reading the options and the file, which includes leaving out missing years, and comparing two heights.
-- That the report shows those results in the right places, words and rounding.
+- The last steps from those results to the page: reducing a fraction, aligning the table and
+  wrapping paragraphs.
+- The rest of the wording, which includes the table's headings and ranks, the sections on the record
+  and the trend test, and the line that gives the target. So is the absence of a warning when the
+  p-value is above 5%.
+- Reading the command line and `--risk`, opening the file, and the messages and exit codes for errors.
+- That the library reads a number's digits rightly, and that its order for heights is that of the
+  numbers.
+
+The tests compare the printed table, trend test and recommendation with a separate
+[model](src/model.tests), on records of 35 to 45 readings with ties and missing years. They also
+damage each byte of two sample records in every way.
+
+Checked at run time: that each chance is between 0 and 1, and that Int arithmetic doesn't overflow.
+
+Nothing can catch damage that leaves a sound line, such as a wrong digit, a line that's lost or has
+become a comment, or one that's cut off after its comma.
