@@ -77,8 +77,8 @@ Proved, of the report:
 
 - The table has a row for each level, and each cell is made from the bounds for its own level and
   its column's event, over every rank of a tie.
-- A percentage is rounded to the nearest 0.01%, and a range is rounded outward. Only an impossible
-  event is 0%, and only a certain one is 100%.
+- A single percentage is rounded to the nearest 0.01%, and is 0% only for an impossible event and
+  100% only for a certain one. A range is rounded outward.
 - The recommendation names the level that was chosen and its risk, or else says that the record is
   too short, and gives the lengths that were worked out.
 - If the p-value is 5% or less, the report ends with the warning. If no reading is lower than an

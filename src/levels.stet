@@ -8,7 +8,11 @@ pub data Level { reading: Reading, first_rank: Rank, last_rank: Rank } where fir
 
 pub fn Level.tie_size(self) -> Int { @last_rank - @first_rank + 1 }
 
-pub fn Level.is_tied(self) -> Bool { @first_rank < @last_rank }
+pub fn Level.is_tied(self) -> Bool {
+  claim result == (@tie_size() > 1)
+
+  @first_rank < @last_rank
+}
 
 // The highest and the lowest place that a reading could have, once its ties are broken.
 pub spec fn best_rank(readings: [Reading], reading: Reading) -> Int {

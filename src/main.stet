@@ -60,7 +60,16 @@ fn main() -> u8 {
     }
   }
 
+  // `cli.report` returns 0 for --help.
+  claim cli.report called or (result == 0) == (io.write_stdout returned _)
   claim if record.parse returned _ { (result == 0) == (io.write_stdout returned _) }
+
+  // There's a report unless the options or the record are refused, or the file can't be read.
+  claim io.write_stdout called
+    or cli.report called
+    or io.reader_or_stdin failed _
+    or io.Reader.read_all failed _
+    or record.parse failed _
   claim never uses Stdout except [cli.read, cli.report, io.write_stdout]
 
   options = cli.read<Options>("highwater") catch e { return cli.report(e) }
