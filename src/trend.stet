@@ -158,6 +158,8 @@ fn orderings_by_falling_pairs(sizes: [Int], most: Size) -> List<Integer> {
   claim are_counts(result, sizes, most)
 
   var counts: List<Integer> = [Integer.from_int(1)], placed = 0
+
+  // With no readings there's one ordering, and it never falls.
   proof shuffles.placing_starts(sizes)
   for level, size in sizes {
     invariant placed == shuffles.placed(sizes, level, 0).sum()

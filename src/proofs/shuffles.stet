@@ -71,12 +71,10 @@ proof fn at_most_of_highest(sizes: [Int], level: Int, falls: Int, levels: Int) {
   if levels > 0 {
     other = levels - 1
     left = falls - sizes[..other].sum()
-    parts_of_sizes(sizes, level)
     at_most_of_highest(sizes, level, falls, other)
     if other != level and sizes[other] > 0 {
-      either_order(sizes, level, other)
-
       // Taking out the two readings in either order leaves the same ones, so the two agree.
+      either_order(sizes, level, other)
       at_most_with_one_more(without_one(sizes, other), level, left)
       at_most_with_one_more(fewer, other, left)
     }
