@@ -60,6 +60,15 @@ expect trend_text("1 2 2", :percent) == """
 
   """
 
+// The p-value is 6007/120120, or 5.0008%.
+expect trend_text("4 1 1 2 3 1 3 2 3 4 4 2 4", :percent) == """
+  TREND TEST
+  Pairs of years: 45 rising, 18 falling, 15 tied. Of all orderings of these readings, just
+  over 5.00% rise at least as often. That's more than 5.00%, so the test finds no rising
+  trend.
+
+  """
+
 test "the event that the target limits has a column" {
   expect odds_section(record_of("1"), goal(9, allowed: 4), :fraction).ends_with("""
     Level  Rank  Once  Twice  1 or more  2 or more  3 or more  5 or more
