@@ -1,3 +1,4 @@
+import ./chance
 import ./helpers { record_of }
 
 fn goal(years: Int, risk: Chance = Chance(1, 10), allowed: Int = 0) -> Target {
@@ -68,6 +69,20 @@ expect trend_text("4 1 1 2 3 1 3 2 3 4 4 2 4", :percent) == """
   trend.
 
   """
+
+test "a reader who compares the printed p-value with 5% comes to the printed verdict" {
+  notation: Notation = each(:percent, :fraction)
+  for millionths in 49_800..=50_200 {
+    p_value = Chance(millionths, 1_000_000)
+    measured = Trend { pairs: trend.Pairs {}, p_value, least_p_value: Chance(1, 1_000_000) }
+    printed = trend_section(measured, notation).words().list().join(" ")
+
+    (before, _) = printed.cut_text(" rise at least as often.")
+    figure = chance.parse(before.words().last() else "") else panic("the p-value is a chance")
+    looks_above = not figure.is_at_most(Chance(5, 100)) or before.ends_with("just over 5.00%")
+    expect printed.contains("FAILS") != looks_above
+  }
+}
 
 test "the event that the target limits has a column" {
   expect odds_section(record_of("1"), goal(9, allowed: 4), :fraction).ends_with("""
