@@ -34,7 +34,8 @@
 - If even a steady rise couldn't fail the trend test, as with three readings, the recommendation
   says that its assumption couldn't be tested.
 - A single chance is rounded to the nearest 0.01%, and bounds are rounded outward. Only an
-  impossible event is shown as 0%, and only a certain one as 100%.
+  impossible event is shown as 0%, and only a certain one as 100%. A p-value that's above 5% but
+  rounds to it is shown as "just over 5.00%".
 - `--risk` needs a % or a /, since 0.5 could mean 50% or 0.5%. It's above 0% and below 100%, and
   `--allow` is less than `--years`.
 - A line has just two cells, so a decimal comma is refused. So is a year that appears twice.

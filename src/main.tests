@@ -182,15 +182,17 @@ fn check_report(question: Question, seed: u64) {
 
   printed = run.stdout.words().list().join(" ")
   p_value = model.p_value(heights)
+  is_rising = not p_value.is_above(model.ratio(5, 100))
+  figure = model.show([p_value], question.is_exact)
+  qualifier = if figure == "5.00%" and not is_rising { "just over " } else { "" }
   expect printed.starts_with("RECORD {heights.size} readings, ")
   expect printed.contains(
     " {question.table()} TREND TEST Pairs of years: {model.pairs(heights, 1)} rising, "
       + "{model.pairs(heights, -1)} falling, {model.pairs(heights, 0)} tied. Of all orderings of "
-      + "these readings, {model.show([p_value], question.is_exact)} rise at least as often. "
+      + "these readings, {qualifier}{figure} rise at least as often. "
   )
 
   (_, ending) = printed.cut_text(" {question.recommendation()}")
-  is_rising = not p_value.is_above(model.ratio(5, 100))
   expect ending is some(caution) and caution.starts_with(" WARNING: ") == is_rising
   expect printed.contains("the test FAILS") == is_rising
 }
@@ -226,5 +228,11 @@ test "a long tie is reported over all of its ranks, wherever it is" with scenari
     is_exact: each(true, false),
   }
 
+  with_tool(() => check_report(question, 1))
+}
+
+test "the report agrees with the model on either side of a p-value of 5%" with scenarios {
+  heights: List<Int> = each([1, 1, 1, 2, 2, 2], [4, 1, 1, 2, 3, 1, 3, 2, 3, 4, 4, 2, 4])
+  question = Question { heights, years: 3, allowed: 0, percent: 50, is_exact: each(true, false) }
   with_tool(() => check_report(question, 1))
 }

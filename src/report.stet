@@ -197,9 +197,16 @@ fn odds_section(record: Record, target: Target, notation: Notation) -> Text {
   "ODDS\n{paragraph(text)}\n{aligned(odds_rows(record, target, notation))}"
 }
 
+// A p-value that's a little above the limit rounds to it, and would then seem to fail the test.
+fn p_value_text(p_value: Chance, notation: Notation) -> Text {
+  figure = cell(Bounds { low: p_value, high: p_value }, notation)
+  is_just_over = figure == significance.percent() and not p_value.is_at_most(significance)
+  if is_just_over { "just over {figure}" } else { figure }
+}
+
 fn trend_section(measured: Trend, notation: Notation) -> Text {
   pairs = measured.pairs
-  p_value = cell(Bounds { low: measured.p_value, high: measured.p_value }, notation)
+  p_value = p_value_text(measured.p_value, notation)
   var text = "Pairs of years: {pairs.rising.with_commas()} rising, "
   text.add("{pairs.falling.with_commas()} falling, {pairs.tied.with_commas()} tied. ")
   text.add("Of all orderings of these readings, {p_value} rise at least as often. ")
