@@ -11,6 +11,10 @@ test "a header, comments, blank rows, quotes and a spreadsheet's line endings ar
   expect parsed(text) == "1990=3.1"
 }
 
+test "a mark that's copied from the file with its padding still matches" {
+  expect parsed("1989,3.1\n1990, 9999\n1991,3.2", [" 9999"]) == "1989=3.1 1991=3.2"
+}
+
 test "a year that's marked as missing is left out" {
   mark = each("", " ", "-", "NA", "n/a", "NaN", "-999", "-999.00", "lost")
   expect parsed("1990,1\n1991,{mark}\n1992,2", ["-999", "lost"]) == "1990=1 1992=2"
