@@ -20,6 +20,13 @@ test "a year that's marked as missing is left out" {
   expect parsed("1990,1\n1991,{mark}\n1992,2", ["-999", "lost"]) == "1990=1 1992=2"
 }
 
+test "padding around a mark or a cell makes no difference" {
+  pads: List<Text> = ["", " ", "\t "]
+  (mark, cell) = each(("9999", "9999"), ("-999", "-999.0"), ("lost", "lost"))
+  text = "1990,1\n1991,{each(pads)}{cell}{each(pads)}\n1992,2"
+  expect parsed(text, ["{each(pads)}{mark}{each("", " ", "\r")}"]) == "1990=1 1992=2"
+}
+
 test "the gaps are the marked years and those with no line" {
   gaps = parse("1989,\n1990,1\n1991,NA\n1994,2\n1995,3\n1996,").gaps()
   expect gaps.map(gap => (gap.first, gap.last)) == [(1989, 1989), (1991, 1993), (1996, 1996)]

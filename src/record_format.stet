@@ -52,7 +52,8 @@ spec fn number_in(cell: Str) -> decimal.Unbounded? {
 spec fn Row.is_marked_missing(self, marks: [Text]) -> Bool {
   word = @reading.bytes.lower_ascii()
   word == "" or word == "-" or word == "na" or word == "n/a" or word == "nan" or any mark in marks {
-    mark == @reading or (number_in(mark) is not none and number_in(mark) == number_in(@reading))
+    mark.trim() == @reading
+      or (number_in(mark.trim()) is not none and number_in(mark.trim()) == number_in(@reading))
   }
 }
 
