@@ -43,3 +43,4 @@
 - A comment with a carriage return inside it is refused, since it could hide the next line.
 - The first line is a header only if its first cell has no digit and its second isn't a number.
 - A number such as -999 is a real reading unless `--missing` names it, since levels can be negative.
+  Spaces around a mark don't count, just as they don't around a cell.

@@ -96,7 +96,7 @@ fn Row.parse_height(self, missing_marks: [Text]) -> decimal.Unbounded? {
   }
 
   if @reading.lower_ascii() is "" | "-" | "na" | "n/a" | "nan" { return none }
-  if missing_marks.any(mark => is_same_mark(mark, @reading)) { return none }
+  if missing_marks.any(mark => is_same_mark(mark.trim(), @reading)) { return none }
 
   height = parse_number(@reading) else fail RecordError.bad_line(@line_number, :bad_reading)
   height
