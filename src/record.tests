@@ -58,6 +58,10 @@ test "a comment can't hide a line behind a carriage return" {
   expect parsed("# new gauge\r\r\n1990,3.1") == "1990=3.1"
 }
 
+test "a comment can't hide a line behind a Unicode line separator" {
+  expect parse("1989,1\n# new gauge\u{2028}1990,3.1\n1991,2") fails :bad_line(2, _)
+}
+
 test "a year may appear only once, even as missing" {
   expect parse("1990,1\n1990,{each("1", "2", "")}") fails :bad_line(2, :repeated_year)
 }
