@@ -62,6 +62,17 @@ test "a comment can't hide a line behind a Unicode line separator" {
   expect parse("1989,1\n# new gauge\u{2028}1990,3.1\n1991,2") fails :bad_line(2, _)
 }
 
+test "no kind of line break hides a year, whatever line it follows" {
+  before = each("# new gauge", "year,level", "", ",", "1989,1", "1989,", "1989,NA")
+  line_break = each("\n", "\r\n", "\r", "\u{b}", "\u{c}", "\u{85}", "\u{2028}", "\u{2029}")
+  record = parse("{before}{line_break}1990,3.1\n1991,2") catch RecordError(_) {
+    expect not line_break.ends_with("\n")
+    return
+  }
+
+  expect record.readings.any(reading => reading.year == 1990)
+}
+
 test "a year may appear only once, even as missing" {
   expect parse("1990,1\n1990,{each("1", "2", "")}") fails :bad_line(2, :repeated_year)
 }

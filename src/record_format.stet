@@ -2,9 +2,20 @@
 // the parser's own code, so that one slip can't change both.
 part of record
 
+// Whether an editor or a terminal may show this as more than one line. These are all the characters
+// that force a break by Unicode's rules (UAX #14), apart from the LF that lines are split at.
+spec fn is_broken(line: [u8]) -> Bool {
+  line.contains("\u{b}")
+    or line.contains("\u{c}")
+    or line.contains("\r")
+    or line.contains("\u{85}")
+    or line.contains("\u{2028}")
+    or line.contains("\u{2029}")
+}
+
 spec fn is_blank_or_comment(line: [u8]) -> Bool {
   content = line.trim()
-  content == "" or content == "," or (content.starts_with("#") and not content.has('\r'))
+  content == "" or content == "," or (content.starts_with("#") and not is_broken(content))
 }
 
 // The cells of a line of CSV, or none if it isn't one row.
