@@ -40,7 +40,8 @@
   `--allow` is less than `--years`.
 - A line has just two cells, so a decimal comma is refused. So is a year that appears twice.
 - A reading may have an exponent, as in 31e-1. One of 2^56 or more, with either sign, is refused.
-- A comment with a carriage return inside it is refused, since it could hide the next line.
+- A comment with a line break inside it, such as a lone carriage return, a form feed or Unicode's
+  line separator, is refused, since it could hide the next line.
 - The first line is a header only if its first cell has no digit and its second isn't a number.
 - A number such as -999 is a real reading unless `--missing` names it, since levels can be negative.
   Spaces around a mark don't count, just as they don't around a cell.

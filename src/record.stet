@@ -22,12 +22,12 @@ pub type Record {
   }
   claim every reading in @readings { @first_year <= reading.year <= @last_year }
 
-pub table Mistake   | message: Str {
-  not_two_cells     | "expected a year and a reading, as in 1990,3.42"
-  bad_year          | "the year isn't a whole number, such as 1990"
-  bad_reading       | "the reading isn't a number, such as 3.42 (leave it empty if it's missing)"
-  repeated_year     | "this year is already in the record"
-  return_in_comment | "this comment has a carriage return inside it, which may hide a line"
+pub table Mistake  | message: Str {
+  not_two_cells    | "expected a year and a reading, as in 1990,3.42"
+  bad_year         | "the year isn't a whole number, such as 1990"
+  bad_reading      | "the reading isn't a number, such as 3.42 (leave it empty if it's missing)"
+  repeated_year    | "this year is already in the record"
+  break_in_comment | "this comment has an unusual line break inside it, which may hide a line"
 }
 
 pub type RecordError = bad_line(line_number: Int, mistake: Mistake) | no_readings
@@ -53,6 +53,11 @@ fn parse_row(line: Str, line_number: Int) -> Row {
   Row { line_number, year: year.trim(), reading: reading.trim() }
 }
 
+// Lines are only split at LF, but an editor or a terminal may start a new one at any of these.
+fn has_line_break(line: Str) -> Bool {
+  ["\r", "\u{b}", "\u{c}", "\u{85}", "\u{2028}", "\u{2029}"].any(mark => line.contains(mark))
+}
+
 fn parse_rows(text: Str) -> List<Row> {
   spec all = text.trim_prefix("\u{feff}").lines()
   claim succeeds == every line in all { is_well_formed(line) }
@@ -68,7 +73,7 @@ fn parse_rows(text: Str) -> List<Row> {
     // A spreadsheet saves a blank row as a lone comma.
     if line.trim() is "" | "," { continue }
     if line.trim().starts_with("#") {
-      if line.trim().has('\r') { fail RecordError.bad_line(line_number, :return_in_comment) }
+      if has_line_break(line.trim()) { fail RecordError.bad_line(line_number, :break_in_comment) }
       continue
     }
 

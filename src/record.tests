@@ -54,12 +54,12 @@ test "a number whose exponent can't be held exactly is refused, and matches no m
 
 // An editor shows these as two lines, so 1990 would seem to be in the record.
 test "a comment can't hide a line behind a carriage return" {
-  expect parse("1989,1\n# new gauge\r1990,3.1\n1991,2") fails :bad_line(2, :return_in_comment)
+  expect parse("1989,1\n# new gauge\r1990,3.1\n1991,2") fails :bad_line(2, :break_in_comment)
   expect parsed("# new gauge\r\r\n1990,3.1") == "1990=3.1"
 }
 
 test "a comment can't hide a line behind a Unicode line separator" {
-  expect parse("1989,1\n# new gauge\u{2028}1990,3.1\n1991,2") fails :bad_line(2, _)
+  expect parse("1989,1\n# new gauge\u{2028}1990,3.1\n1991,2") fails :bad_line(2, :break_in_comment)
 }
 
 test "no kind of line break hides a year, whatever line it follows" {
