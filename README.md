@@ -81,8 +81,9 @@ Proved, of the report:
   100% only for a certain one. A range is rounded outward.
 - The recommendation names the level that was chosen and its risk, or else says that the record is
   too short, and gives the lengths that were worked out.
-- If the p-value is 5% or less, the report ends with the warning. If no reading is lower than an
-  earlier one, it ends with the warning, or says that the record couldn't be tested.
+- If the p-value is 5% or less, the report ends with the warning. If even a steady rise couldn't
+  bring it that low, it ends by saying that the record couldn't be tested. Otherwise it ends with
+  the recommendation. A record that never falls always gets one of those two cautions.
 - The command prints the report for the bytes and the options that it read. Once it has accepted a
   record, it exits with 0 just if the report was written.
 
@@ -91,8 +92,7 @@ Only tested:
 - The last steps from those results to the page: reducing a fraction, aligning the table and
   wrapping paragraphs.
 - The rest of the wording, which includes the table's headings and ranks, the sections on the record
-  and the trend test, and the line that gives the target. So is the absence of a warning when the
-  p-value is above 5%.
+  and the trend test, the line that gives the target, and the words of the two cautions.
 - Reading the command line and `--risk`, opening the file, and the messages and exit codes for errors.
 - That the library reads a number's digits rightly, and that its order for heights is that of the
   numbers.

@@ -192,9 +192,14 @@ fn check_report(question: Question, seed: u64) {
       + "these readings, {qualifier}{figure} rise at least as often. "
   )
 
+  is_untested = model.p_value(heights.sorted()).is_above(model.ratio(5, 100))
+  expect printed.contains("the test FAILS") == is_rising
+  expect printed.contains("too many ties, to be tested") == is_untested
+  expect printed.contains("the test finds no rising trend") == not (is_rising or is_untested)
+
   (_, ending) = printed.cut_text(" {question.recommendation()}")
   expect ending is some(caution) and caution.starts_with(" WARNING: ") == is_rising
-  expect printed.contains("the test FAILS") == is_rising
+  expect ending is some(caution) and caution.starts_with(" Note: ") == is_untested
 }
 
 test "the report on a record of a real size agrees with a plain model" (seed: u64) with scenarios {

@@ -33,10 +33,20 @@ const untested_note = """
 
 // The recommendation comes last, where a terminal leaves it in view.
 pub fn write(record: Record, target: Target, notation: Notation) -> Text {
+  spec tested = trend.measure(record)
   claim result.contains(odds_section(record, target, notation))
-  claim result.contains(trend_section(trend.measure(record), notation))
+  claim result.contains(trend_section(tested, notation))
   claim result.contains(advice_section(record, target))
-  claim if trend.measure(record).p_value.is_within(5, 100) { result.ends_with(trend_warning) }
+  claim if tested.p_value.is_within(5, 100) { result.ends_with(trend_warning) }
+
+  // Otherwise nothing follows the advice, unless the test couldn't have failed.
+  claim if not tested.p_value.is_within(5, 100) {
+    if tested.least_p_value.is_within(5, 100) {
+      result.ends_with(advice_section(record, target))
+    } else {
+      result.ends_with(untested_note)
+    }
+  }
 
   // Advice is never given without a caution if the water has never once been lower than before.
   claim if trend.pairs_with(record.readings, -1) == 0 {
