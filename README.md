@@ -84,6 +84,8 @@ Proved, of the report:
 - If the p-value is 5% or less, the report ends with the warning. If even a steady rise couldn't
   bring it that low, it ends by saying that the record couldn't be tested. Otherwise it ends with
   the recommendation. A record that never falls always gets one of those two cautions.
+- A target is accepted just if `--allow` is less than `--years`, and `--risk` was read as a chance
+  above 0% and below 100%.
 - The command prints the report for the bytes and the options that it read. Once it has accepted a
   record, it exits with 0 just if the report was written.
 

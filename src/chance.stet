@@ -30,6 +30,9 @@ pub spec fn Chance.is_at_least(self, part: Int, whole: Int) -> Bool {
   @numerator.value() * whole >= part * @denominator.value()
 }
 
+// Whether the event may happen, and may not.
+pub spec fn Chance.is_uncertain(self) -> Bool { 0 < @numerator.value() < @denominator.value() }
+
 pub fn Chance.is_at_most(self, other: Chance) -> Bool {
   claim result == @is_within(other.numerator.value(), other.denominator.value())
 
@@ -38,7 +41,12 @@ pub fn Chance.is_at_most(self, other: Chance) -> Bool {
 
 pub fn Chance.is_impossible(self) -> Bool { @numerator.is_zero() }
 
-pub fn Chance.is_certain(self) -> Bool { @numerator == @denominator }
+pub fn Chance.is_certain(self) -> Bool {
+  claim result == (@numerator.value() == @denominator.value())
+
+  proof @numerator.equals_by_value(@denominator)
+  @numerator == @denominator
+}
 
 // Reads a percentage such as 2.5%, or a fraction such as 1/40. A bare 0.5 is refused, since some
 // people would mean 50% by it, and others 0.5%.

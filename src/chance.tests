@@ -10,6 +10,17 @@ expect parsed("6/8") == "3/4"
 expect parsed("0%") == "0"
 expect parsed("100%") == "1"
 
+test "a risk is read as the number that's written, whatever zeros it has" {
+  places = each(1..=3)
+  scale = Int(10).pow(places)
+  for units in 0..=100 * scale by scale / 25 + 1 {
+    text = "{(units / scale).zero_pad(2)}.{(units % scale).zero_pad(places)}"
+    expected = Chance(units, 100 * scale).fraction()
+    expect parsed("{text}%") == expected and parsed("{text}00%") == expected
+    expect parsed("{units}/{100 * scale}") == expected
+  }
+}
+
 test "what isn't plainly a chance is refused" {
   expect parsed(each("", "0.5", "5", "%", ".%", "-5%", "1.2.3%", "100.1%", "3/2", "0/0", "1/"))
     == "no"

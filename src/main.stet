@@ -26,6 +26,8 @@ Options is cli.Cli {
 }
 
 fn Options.target(self) -> Target {
+  claim succeeds
+    == (@allow < @years and chance.parse(@risk) is some(limit) and limit.is_uncertain())
   claim if succeeds {
     result.years == @years and result.allowed == @allow and chance.parse(@risk) == result.risk
   }
