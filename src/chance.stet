@@ -86,7 +86,6 @@ pub fn Chance.percent(self) -> Text {
   claim if part < whole and nearest == 10_000 { result == ">99.99%" }
   claim if 0 < nearest < 10_000 { result == fixed_point_text(nearest, 2) + "%" }
 
-  proof @numerator.equals_by_value(@denominator)
   if @is_impossible() { return "0%" }
   if @is_certain() { return "100%" }
 

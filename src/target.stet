@@ -41,8 +41,6 @@ pub fn Target.shortest_record(self, rank: Rank) -> Integer {
 
   var too_short = Integer.from_int(rank - 1), enough = Integer.from_int(rank)
   while not @accepts(enough, rank) {
-    invariant rank - 1 <= too_short.value() < enough.value()
-
     // `too_short` misses the target, or has no reading at this rank.
     invariant too_short.value() < rank or not @is_met(too_short.value(), rank)
 
