@@ -8,10 +8,19 @@
   meets it.
 - **Does "once, twice or more" mean exactly or at least?** The report gives both.
 - **Do ties put bounds on the trend test too?** Here they don't. The test counts the orderings of
-  the readings as they are, so its result is exact, and a tied pair neither rises nor falls.
-- **Should a last line such as `1990,` be refused if it has no line ending?** It could be a file that
-  was cut short. Here it's a missing year, since many editors leave off the last line ending, and
-  the report lists it as left out. So is a year whose line begins with `#`, if it's between others.
+  the readings as they are, so its result is exact, and a tied pair neither rises nor falls. So
+  1, 3, 2, 2, 4, 4 passes at 6.11% with no warning, though it would fail if both ties really rose.
+- **Should a file be refused if its last line has no line ending?** It could have been cut short.
+  Here it's accepted, since many programs leave that ending off. So `1990,` and `1990,-` (cut from
+  `1990,-0.5`) are missing years, which the report lists, and `1990,3` (from `1990,3.42`) is a reading.
+- **Should the report list the lines that it skipped?** Here it doesn't. A year whose line begins
+  with `#` is listed as missing if it's between others, but goes unmentioned at either end. So does
+  a first line with no ASCII digit in its year and no number for its reading, which is a header.
+- **Should a `--missing` mark that matches nothing be refused?** Here it's accepted, so that one
+  command suits many records. But after a slip such as `--missing 999` for 9999, or two marks joined
+  by a comma, the marked years count as readings, and one of them can be recommended.
+- **Should a header that names the columns the other way round be refused?** Here its words are
+  ignored, so `level,year` followed by `345,1990` is read as a height of 1990 in the year 345.
 
 ## Rules that must always hold
 1. The odds are exact: each is the share of all orderings of past and future years in which it happens.
@@ -19,7 +28,8 @@
 3. The recommended level meets my risk target however its ties are broken, and no lower one does.
 4. If no level meets my target, I'm told the shortest record that would.
 5. The odds of a tied level lie between the stated bounds, however the tie is broken.
-6. A missing year counts for nothing, and a damaged line is never taken for a missing year.
+6. A missing year counts for nothing. A damaged line is never taken for a missing year, unless the
+   damage leaves a line that I could have meant, as in the questions above.
 7. When the trend test fails, every recommendation warns me that its assumption is in doubt.
 
 ## Other rules

@@ -43,7 +43,8 @@ The exit code is 0 for any report, 1 for a damaged or empty record, 2 for a wron
 that can't be read, and 3 if the report couldn't be written.
 
 The trend test is exact at any length, which is slow for a very long record: 200 readings take
-under a second, 500 a few seconds, and 1,000 a minute or more and up to 600 MB.
+under a second, 500 a few seconds, and 1,000 a minute or more and up to 600 MB. The time also grows
+with the square of `--allow`: 1,000 takes a moment, and 10,000 several seconds.
 
 ## What's proved, and what's tested
 
@@ -105,5 +106,5 @@ damage each byte of two sample records in every way.
 
 Checked at run time: that each chance is between 0 and 1, and that Int arithmetic doesn't overflow.
 
-Nothing can catch damage that leaves a sound line, such as a wrong digit, a line that's lost or has
-become a comment, or one that's cut off after its comma.
+Damage that leaves a sound line isn't caught, such as a wrong digit, a line that's lost or has become
+a comment or a header, or one that's cut off anywhere after its comma.
