@@ -36,8 +36,24 @@ It can meet an easier target, with 4.13 for the first of these and 4.28 for the 
 | `--missing MARK` | a reading that marks a missing year, such as `-999` (can be repeated) | |
 
 The record is a CSV file, or `-` for standard input, with a line such as `1990,3.42` for each year,
-in any order and any one unit. It may have a header, and comment lines that begin with `#`. A year
-is missing if it has no line, or its reading is empty, `-`, `NA`, `N/A` or `NaN`.
+in any order and any one unit. A year may have only one line, and is missing if it has none. Lines
+end in LF or CR LF, though the last needs no ending. Each has one of these forms, and any other line
+is damaged and stops the command:
+
+- **A year and its reading.** The year is a whole number that fits in 32 bits, and may have a sign.
+  The reading is a number such as `3.42`, `-.5` or `31e-1`, with any exponent under 2^56 in size.
+- **A year that's marked as missing.** Its reading is empty, or `-`, `NA`, `N/A` or `NaN` in any mix
+  of capitals, or it matches a `--missing` mark by being spelled alike or equal as a number.
+- **A header,** with only blank lines and comments before it. Its first cell has no digit from 0 to
+  9, and its second isn't a number.
+- **A comment,** which begins with `#`. It can't have a line break inside it, such as a lone carriage
+  return, a form feed or Unicode's line separator, since that could hide the next line.
+- **A blank line,** or a lone comma.
+
+The first three are just two cells of CSV, so a decimal comma is refused, and a cell may be wholly in
+double quotes. Those lines, and the file, may begin with a byte-order mark. Padding doesn't count
+around a cell's text, a mark, a comment or a lone comma. It's spaces, tabs, form feeds and, where
+CSV allows them, carriage returns.
 
 The exit code is 0 for any report, 1 for a damaged or empty record, 2 for a wrong option or a file
 that can't be read, and 3 if the report couldn't be written.

@@ -20,6 +20,14 @@ test "a year that's marked as missing is left out" {
   expect parsed("1990,1\n1991,{mark}\n1992,2", ["-999", "lost"]) == "1990=1 1992=2"
 }
 
+test "a missing year may be written in each way that README.md gives" {
+  year = each("1991", "+1991", "\"1991\"", "\t1991 ", "\u{feff}1991")
+  reading = each("", "\"\"", "\u{c}", "\"\r\"", "nA", "N/a", "NAN", "\" - \"", "-9.99e2")
+  record = parse("1990,-.5\n , \n  # note\n{year},{reading}{each("", "\n", "\r\n")}", ["-999"])
+  expect record.readings.size == 1
+  expect record.gaps() == [Gap { first: 1991, last: 1991 }]
+}
+
 test "padding around a mark or a cell makes no difference" {
   pads: List<Text> = ["", " ", "\t "]
   (mark, cell) = each(("9999", "9999"), ("-999", "-999.0"), ("lost", "lost"))
