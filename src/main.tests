@@ -34,6 +34,28 @@ test "a record that's damaged or can't be read gives no report" with scenarios {
   })
 }
 
+test "a record whose header puts the year second is refused" with scenarios {
+  message = "the year has to come first, as in 1990,3.42\n"
+  with_tool(() => {
+    swapped = "level,year\n3450,1990\n3612,1991\n3388,1992\n3905,1993\n"
+    expect run_command("- --years 1 --risk 25%", input: swapped)
+      == CommandResult { exit_code: 1, stderr: "highwater: line 1: {message}" }
+
+    untidy = "# north quay\r\n\r\n\"Level (mm)\", YEAR \r\n3450,1990\r\n3612,1991\r\n"
+    expect run_command("-", input: untidy)
+      == CommandResult { exit_code: 1, stderr: "highwater: line 3: {message}" }
+  })
+}
+
+test "a header that only mentions the year in its second cell is skipped" with scenarios {
+  with_tool(() => {
+    lines = "1990,3450\n1991,3612\n1992,3388\n1993,3905\n"
+    run = run_command("- --years 1 --risk 25%", input: "year,highest of the year\n{lines}")
+    expect run == run_command("- --years 1 --risk 25%", input: lines)
+    expect run.stdout.ends_with("meets the target is 3905. Its risk is 20.00% (1/5).\n")
+  })
+}
+
 test "--years and --exact reach the table" with scenarios {
   with_tool(() => {
     expect run_command("- --years 3", input: "1990,1").stdout.contains(" 75.00% ")
