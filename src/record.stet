@@ -124,9 +124,12 @@ fn parse_number(text: Str) -> decimal.Unbounded? {
 
 // `missing_marks` are further ways in which this record marks a missing year, such as -999.
 pub fn parse(text: Str, missing_marks: [Text] = []) -> Record {
-  // A record is accepted just if it has a reading, no damaged line and no repeated year.
+  // A record is accepted just if it has a reading, no damaged line, no repeated year and no header
+  // that puts the year second.
   claim if succeeds { parse_rows(text) succeeds }
-  claim if parse_rows(text) returns rows { succeeds == is_record(entries_of(rows), missing_marks) }
+  claim if parse_rows(text) returns rows {
+    succeeds == (is_record(entries_of(rows), missing_marks) and not puts_year_second(rows))
+  }
 
   // Only a year that's marked as missing is left out, and no reading is made up.
   claim if succeeds and parse_rows(text) returns rows {

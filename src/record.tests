@@ -81,6 +81,21 @@ test "no kind of line break hides a year, whatever line it follows" {
   expect record.readings.any(reading => reading.year == 1990)
 }
 
+test "a header is refused just if its second cell is the word year, however that's written" {
+  (before, line_number) = each(("", 1), ("\u{feff}", 1), ("# year,level\r\n\n,\n", 4))
+  first = each("level", "\"Level, in mm\"", "year", "")
+  for word in ["year", "YEAR", "yEaR", "years", "the year", "y ear", "level", ""] {
+    for cell in ["{word}", " {word}\t", "\"{word}\"", "\" {word} \""] {
+      text = "{before}{first},{cell}\r\n3450,1990\r\n"
+      if word.lower_ascii() == "year" {
+        expect parse(text, ["year"]) fails :bad_line(line_number, _)
+      } else {
+        expect parsed(text) == "3450=1990"
+      }
+    }
+  }
+}
+
 test "a year may appear only once, even as missing" {
   expect parse("1990,1\n1990,{each("1", "2", "")}") fails :bad_line(2, :repeated_year)
 }

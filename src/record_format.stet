@@ -55,6 +55,11 @@ spec fn entries_of(rows: [Row]) -> [Row] {
   if has_digit or decimal.Unbounded.read(first.reading) is not none { rows } else { rows[1..] }
 }
 
+// Whether there's a header, and its second cell is just the word "year", in any mix of capitals.
+spec fn puts_year_second(rows: [Row]) -> Bool {
+  entries_of(rows).size < rows.size and rows[0].reading.bytes.lower_ascii() == "year"
+}
+
 spec fn number_in(cell: Str) -> decimal.Unbounded? {
   written = try decimal.split(cell)
   if -(1 << 56) < written.exponent < 1 << 56 { decimal.Unbounded.read(cell) } else { none }
