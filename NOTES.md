@@ -4,8 +4,6 @@
 - **Should a `--missing` mark that matches nothing be refused?** Here it's accepted, so that one
   command suits many records. But after a slip such as `--missing 999` for 9999, or two marks joined
   by a comma, the marked years count as readings, and one of them can be recommended.
-- **Should a header that names the columns the other way round be refused?** Here its words are
-  ignored, so `level,year` followed by `345,1990` is read as a height of 1990 in the year 345.
 
 ## Rules that must always hold
 1. The odds are exact: each is the share of all orderings of past and future years in which it happens.
@@ -16,6 +14,7 @@
 6. A missing year counts for nothing. A damaged line, which is one that has none of the forms that
    README.md gives, is never taken for a missing year.
 7. When the trend test fails, every recommendation warns me that its assumption is in doubt.
+8. A record whose header puts `year` second never gets a report.
 
 ## Other rules
 The owner has settled these:
@@ -42,3 +41,5 @@ The rest are the program's own choices:
 - `--risk` needs a % or a /, since 0.5 could mean 50% or 0.5%. It's above 0% and below 100%, and
   `--allow` is less than `--years`.
 - A number such as -999 is a real reading unless `--missing` names it, since levels can be negative.
+- Only one mistake in a record is reported. A line that isn't two cells, or a comment with a line
+  break inside it, is reported ahead of any other, even a header that puts `year` second.

@@ -55,8 +55,12 @@ double quotes. Those lines, and the file, may begin with a byte-order mark. Padd
 around a cell's text, a mark, a comment or a lone comma. It's spaces, tabs, form feeds and, where
 CSV allows them, carriage returns.
 
-The exit code is 0 for any report, 1 for a damaged or empty record, 2 for a wrong option or a file
-that can't be read, and 3 if the report couldn't be written.
+The year has to come first. A header whose second cell is just the word `year`, in any mix of
+capitals, stops the command. Swapped columns under any other header, or none, aren't caught.
+
+The exit code is 0 for any report, 1 for a record that's damaged, is empty or has a header that puts
+`year` second, 2 for a wrong option or a file that can't be read, and 3 if the report couldn't be
+written.
 
 The trend test is exact at any length, which is slow for a very long record: 200 readings take
 under a second, 500 a few seconds, and 1,000 a minute or more and up to 600 MB. The time also grows
@@ -69,8 +73,8 @@ takes, and they assume what Stet's libraries claim, such as those for big intege
 
 Proved, of the record:
 
-- It's accepted just if it has a reading, no damaged line and no repeated year.
-  [src/record_format.stet](src/record_format.stet) defines a sound line.
+- It's accepted just if it has a reading, no damaged line, no repeated year and no header that puts
+  `year` second. [src/record_format.stet](src/record_format.stet) defines a sound line.
 - Every line gives a reading unless it's blank, a comment, the header or marked as missing, and
   there are no other readings. They're in order of year.
 - The years that are found to be missing are just those with no reading, from the first year of the

@@ -26,6 +26,7 @@ pub table Mistake  | message: Str {
   not_two_cells    | "expected a year and a reading, as in 1990,3.42"
   bad_year         | "the year isn't a whole number, such as 1990"
   bad_reading      | "the reading isn't a number, such as 3.42 (leave it empty if it's missing)"
+  year_second      | "the year has to come first, as in 1990,3.42"
   repeated_year    | "this year is already in the record"
   break_in_comment | "this comment has an unusual line break inside it, which may hide a line"
 }
@@ -139,6 +140,10 @@ pub fn parse(text: Str, missing_marks: [Text] = []) -> Record {
 
   rows = parse_rows(text)
   has_header = rows.first() is some(first) and first.is_header()
+  if has_header and rows[0].reading.lower_ascii() == "year" {
+    fail RecordError.bad_line(rows[0].line_number, :year_second)
+  }
+
   from_entries(if has_header { rows[1..] } else { rows[..] }, missing_marks)
 }
 

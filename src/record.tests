@@ -88,7 +88,7 @@ test "a header is refused just if its second cell is the word year, however that
     for cell in ["{word}", " {word}\t", "\"{word}\"", "\" {word} \""] {
       text = "{before}{first},{cell}\r\n3450,1990\r\n"
       if word.lower_ascii() == "year" {
-        expect parse(text, ["year"]) fails :bad_line(line_number, _)
+        expect parse(text, ["year"]) fails :bad_line(line_number, :year_second)
       } else {
         expect parsed(text) == "3450=1990"
       }
