@@ -20,12 +20,73 @@ test "the report names the years that were left out" with scenarios {
   })
 }
 
+// Checks the paragraph under RECORD, and that the rest is as it would be with just `options`.
+fn check_marks(input: Str, options: Str, marks: Str, paragraph: Str) {
+  (_, rest) = run_command("- {options}", input).stdout.cut_text("\nODDS\n")
+  expect run_command("- {options} {marks}", input)
+    == CommandResult { stdout: "RECORD\n{paragraph}\n\nODDS\n{rest else ""}" }
+}
+
+test "the report names a mistyped mark" with scenarios {
+  with_tool(
+    () => check_marks(
+      "1990,3.4\n1991,9999\n1992,3.1\n1993,3.6\n",
+      "--years 1 --risk 20%",
+      "--missing 999",
+      `4 readings, 1990 to 1993. No year has the --missing mark "999".`,
+    )
+  )
+}
+
+test "unmatched marks come last, in order, once each and without their padding" with scenarios {
+  with_tool(
+    () => check_marks(
+      "year,level\n1990,3.4\n1991,-999.0\n1992,3.1\n1993,3.6\n1995,3.2\n",
+      "--years 2 --risk 40% --missing -999",
+      "--missing ' 9999 ' --missing -99,99 --missing 9999",
+      """
+        4 readings, 1990 to 1995. Left out: 2 missing years (1991, 1994). No year has the
+        --missing mark "9999". No year has the --missing mark "-99,99".
+        """,
+    )
+  )
+}
+
+test "a mark is matched by a year that would be missing anyway" with scenarios {
+  with_tool(
+    () => check_marks(
+      "1990,3.4\n1991,NA\n1992,3.1\n1993,lost\n1994,3.6\n1995,",
+      "--years 1 --risk 1/4 --missing ' lost'",
+      "--missing NA",
+      "3 readings, 1990 to 1995. Left out: 3 missing years (1991, 1993, 1995).",
+    )
+  )
+}
+
+test "a mark isn't matched by a header or a comment" with scenarios {
+  with_tool(
+    () => check_marks(
+      "year,level\n# 1989,-99\n1990,3.1\n1991,3.2\n1992,3.3\n1993,3.4\n",
+      "",
+      "--missing -99 --missing level",
+      """
+        4 readings, 1990 to 1993. No year has the --missing mark "-99". No year has the
+        --missing mark "level".
+        """,
+    )
+  )
+}
+
 test "a record that's damaged or can't be read gives no report" with scenarios {
   with_tool(() => {
     expect run_command("-", input: "1990,1\n1990,2") == CommandResult {
       exit_code: 1,
       stderr: "highwater: line 2: this year is already in the record\n",
     }
+
+    damaged = run_command("- --missing -999", input: "1990,3.4\n1991,-999x\n1992,3.1\n")
+    expect damaged.exit_code == 1 and damaged.stdout == ""
+    expect damaged.stderr.starts_with("highwater: line 2: the reading isn't a number")
 
     expect run_command("-", input: "")
       == CommandResult { exit_code: 1, stderr: "highwater: the record has no readings\n" }
