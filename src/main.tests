@@ -1,5 +1,6 @@
 // These tests run the real main on a simulated machine.
 import random
+import shlex
 import server/scenarios { CommandResult, run_command }
 import ./model { Ratio }
 
@@ -75,6 +76,54 @@ test "a mark isn't matched by a header or a comment" with scenarios {
         """,
     )
   )
+}
+
+// Readings and marks that are easily taken for one another. `number` is the value of any that has
+// one, and `is_sound` says whether a year may have it when no mark names it.
+table Spelling      | written: Str | number: Int? | is_sound: Bool {
+  low               | "-999"       | -999         | true
+  low_with_point    | "-999.0"     | -999         | true
+  low_with_exponent | "-9.99e2"    | -999         | true
+  high              | "999"        | 999          | true
+  empty             | ""           | none         | true
+  upper_na          | "NA"         | none         | true
+  lower_na          | "na"         | none         | true
+  level             | "level"      | none         | false
+  one_space         | "no data"    | none         | false
+  two_spaces        | "no  data"   | none         | false
+  tab               | "no\tdata"   | none         | false
+}
+
+fn Spelling.matches(self, other: Spelling) -> Bool {
+  self == other or (@number is not none and @number == other.number)
+}
+
+type Spellings = List<Spelling> where it.size <= 8
+
+test "the report names just the marks that match no year" (cells: Spellings, marks: Spellings)
+    with scenarios {
+  readings = cells.filter(cell => cell.is_sound or marks.has(cell))
+  var input = "year,level\n# 1899,999\n,\n1900,1\n"
+  for index, reading in readings { input.add("{1902 + index}, {reading.written}\n") }
+
+  var arguments = "-", expected = ""
+  for index, mark in marks {
+    padding = " ".repeat(index % 3)
+    arguments.add(" " + shlex.join(["--missing={padding}{mark.written}{padding}"]))
+    if not marks[..index].has(mark) and not readings.any(reading => mark.matches(reading)) {
+      expected.add("No year has the --missing mark \"{mark.written}\". ")
+    }
+  }
+
+  with_tool(() => {
+    run = run_command(arguments, input)
+    expect run.exit_code == 0
+
+    (section, _) = run.stdout.cut_text("\nODDS\n")
+    expect section.lines().all(line => line.size <= 88)
+    expect section.replace("\n", " ").cut_text(". ").1 is some(rest)
+      and (if rest.starts_with("Left out") { rest.cut_text("). ").1 } else { rest }) == expected
+  })
 }
 
 test "a record that's damaged or can't be read gives no report" with scenarios {
