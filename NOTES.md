@@ -1,9 +1,7 @@
 # Notes
 
 ## Open questions about the spec
-- **Should a `--missing` mark that matches nothing be refused?** Here it's accepted, so that one
-  command suits many records. But after a slip such as `--missing 999` for 9999, or two marks joined
-  by a comma, the marked years count as readings, and one of them can be recommended.
+None.
 
 ## Rules that must always hold
 1. The odds are exact: each is the share of all orderings of past and future years in which it happens.
@@ -15,6 +13,7 @@
    README.md gives, is never taken for a missing year.
 7. When the trend test fails, every recommendation warns me that its assumption is in doubt.
 8. A record whose header puts `year` second never gets a report.
+9. The report names every mark of mine that matches no year, and no mark that matches one.
 
 ## Other rules
 The owner has settled these:
@@ -43,3 +42,8 @@ The rest are the program's own choices:
 - A number such as -999 is a real reading unless `--missing` names it, since levels can be negative.
 - Only one mistake in a record is reported. A line that isn't two cells, or a comment with a line
   break inside it, is reported ahead of any other, even a header that puts `year` second.
+- Marks that match no year are named after any "Left out" sentence, in the order given and without
+  their padding. Those that are then spelled alike are named once.
+- Spaces and tabs inside such a mark are kept, and any other control character is escaped, as in `\x0a`.
+- Capitals count in a mark, so `--missing na` doesn't match a year's `NA`. An empty mark matches an
+  empty reading, but not a year that has no line.

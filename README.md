@@ -58,6 +58,11 @@ CSV allows them, carriage returns.
 The year has to come first. A header whose second cell is just the word `year`, in any mix of
 capitals, stops the command. Swapped columns under any other header, or none, aren't caught.
 
+A `--missing` mark that matches no year isn't refused, so that one command suits many records. The
+report names it instead, since it may be mistyped:
+
+    4 readings, 1990 to 1993. No year has the --missing mark "999".
+
 The exit code is 0 for any report, 1 for a record that's damaged, is empty or has a header that puts
 `year` second, 2 for a wrong option or a file that can't be read, and 3 if the report couldn't be
 written.
@@ -79,6 +84,7 @@ Proved, of the record:
   there are no other readings. They're in order of year.
 - The years that are found to be missing are just those with no reading, from the first year of the
   file to the last.
+- The marks that are found to match no year are just those that match none, each once.
 
 Proved, of the calculations, which depend only on the readings' heights and their order:
 
@@ -116,6 +122,7 @@ Only tested:
   wrapping paragraphs.
 - The rest of the wording, which includes the table's headings and ranks, the sections on the record
   and the trend test, the line that gives the target, and the words of the two cautions.
+- That the section on the record names the marks that were found to match no year, and their order.
 - Reading the command line and `--risk`, opening the file, and the messages and exit codes for errors.
 - That the library reads a number's digits rightly, and that its order for heights is that of the
   numbers.

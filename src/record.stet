@@ -12,10 +12,12 @@ pub type Year = i32
 pub data Reading { year: Year, height: decimal.Unbounded, written: Text }
 
 // The readings are in order of year. `first_year` and `last_year` may be missing years.
+// `unmatched_marks` are the --missing marks that no year has, without their padding.
 pub type Record {
   pub readonly readings: List<Reading>,
   pub readonly first_year: Year,
   pub readonly last_year: Year,
+  pub readonly unmatched_marks: List<Text>,
 } where readings.size > 0
   claim every j in 0..@readings.size {
     every i in 0..j { @readings[i].year < @readings[j].year }
@@ -113,6 +115,21 @@ fn is_same_mark(mark: Str, cell: Str) -> Bool {
   mark == cell or (parse_number(mark) is some(n) and parse_number(cell) == n)
 }
 
+fn unmatched_marks(entries: [Row], missing_marks: [Text]) -> List<Text> {
+  claim are_unmatched(result, entries, missing_marks)
+
+  var unmatched = List<Text>()
+  for index, mark in missing_marks {
+    invariant are_unmatched(unmatched, entries, missing_marks[..index])
+
+    if not entries.any(row => is_same_mark(mark.trim(), row.reading)) {
+      unmatched.push_unique(mark.trim())
+    }
+  }
+
+  unmatched
+}
+
 // The library clamps an exponent to this, which would put such numbers in the wrong order.
 const exponent_limit = 1 << 56
 
@@ -138,6 +155,11 @@ pub fn parse(text: Str, missing_marks: [Text] = []) -> Record {
       and result.spans(entries_of(rows))
   }
 
+  // Every mark that matches no year is found, and no mark that matches one.
+  claim if succeeds and parse_rows(text) returns rows {
+    are_unmatched(result.unmatched_marks, entries_of(rows), missing_marks)
+  }
+
   rows = parse_rows(text)
   has_header = rows.first() is some(first) and first.is_header()
   if has_header and rows[0].reading.lower_ascii() == "year" {
@@ -151,6 +173,9 @@ fn from_entries(entries: [Row], missing_marks: [Text]) -> Record {
   claim succeeds == is_record(entries, missing_marks)
   claim if succeeds { are_readings_of(result.readings, entries, missing_marks) }
   claim if succeeds { result.spans(entries) }
+  claim if succeeds {
+    are_unmatched(result.unmatched_marks, entries, missing_marks)
+  }
 
   var readings = List<Reading>(), years = List<Year>(), seen = Set<Year>()
   for index, row in entries {
@@ -175,7 +200,12 @@ fn from_entries(entries: [Row], missing_marks: [Text]) -> Record {
 
   readings.sort_by(reading => reading.year)
   years.sort()
-  Record { readings, first_year: years[0], last_year: years[years.size - 1] }
+  Record {
+    readings,
+    first_year: years[0],
+    last_year: years[years.size - 1],
+    unmatched_marks: unmatched_marks(entries, missing_marks),
+  }
 }
 
 // A run of years, with both ends included.

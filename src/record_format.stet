@@ -65,12 +65,19 @@ spec fn number_in(cell: Str) -> decimal.Unbounded? {
   if -(1 << 56) < written.exponent < 1 << 56 { decimal.Unbounded.read(cell) } else { none }
 }
 
+spec fn Row.has_mark(self, mark: Str) -> Bool {
+  mark.trim() == @reading
+    or (number_in(mark.trim()) is not none and number_in(mark.trim()) == number_in(@reading))
+}
+
 spec fn Row.is_marked_missing(self, marks: [Text]) -> Bool {
   word = @reading.bytes.lower_ascii()
-  word == "" or word == "-" or word == "na" or word == "n/a" or word == "nan" or any mark in marks {
-    mark.trim() == @reading
-      or (number_in(mark.trim()) is not none and number_in(mark.trim()) == number_in(@reading))
-  }
+  word == ""
+    or word == "-"
+    or word == "na"
+    or word == "n/a"
+    or word == "nan"
+    or any mark in marks { @has_mark(mark) }
 }
 
 spec fn Row.is_for(self, year: Int) -> Bool { parsed_int(@year) == year }
@@ -104,6 +111,21 @@ spec fn are_readings_of(readings: [Reading], entries: [Row], marks: [Text]) -> B
   })
     and every reading in readings {
       any entry in entries { entry.gives(reading) and not entry.is_marked_missing(marks) }
+    }
+}
+
+// Whether `names` are just the marks that no entry has, each once and without its padding.
+spec fn are_unmatched(names: [Text], entries: [Row], marks: [Text]) -> Bool {
+  (every mark in marks {
+    (any entry in entries { entry.has_mark(mark) }) or any name in names { name == mark.trim() }
+  })
+    and (every name in names {
+      any mark in marks {
+        name == mark.trim() and every entry in entries { not entry.has_mark(mark) }
+      }
+    })
+    and every j in 0..names.size {
+      every i in 0..j { names[i] != names[j] }
     }
 }
 

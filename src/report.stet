@@ -1,7 +1,7 @@
 // Puts the results into words.
 import big { Integer }
+import system
 import unicode
-import unicode/wrapping
 import ./advice { Shortfall }
 import ./chance { Bounds, Chance }
 import ./levels { Level, best_rank, worst_rank }
@@ -11,7 +11,7 @@ import ./record { Reading, Record }
 import ./target { Target }
 import ./trend { Trend }
 
-const page_width = 88.0
+const page_width = 88
 
 // The trend test fails if no more than this share of the orderings rise as much as the record.
 const significance = Chance(1, 20)
@@ -34,6 +34,7 @@ const untested_note = """
 // The recommendation comes last, where a terminal leaves it in view.
 pub fn write(record: Record, target: Target, notation: Notation) -> Text {
   spec tested = trend.measure(record)
+  claim result.starts_with(record_section(record))
   claim result.contains(odds_section(record, target, notation))
   claim result.contains(trend_section(tested, notation))
   claim result.contains(advice_section(record, target))
@@ -68,8 +69,32 @@ pub fn write(record: Record, target: Target, notation: Notation) -> Text {
   }
 }
 
+// Splits at each space that has no other beside it.
+fn split_at_lone_spaces(text: Str) -> List<Text> {
+  var words = List<Text>()
+  for piece in text.split(' ') {
+    if edit words.last() is some(word) and (piece.is_empty() or word.ends_with(" ")) {
+      word.add(" {piece}")
+    } else {
+      words.push(piece)
+    }
+  }
+
+  words
+}
+
+// unicode/wrapping would turn a tab or a run of spaces into one space, and so misquote a mark.
 fn paragraph(text: Str) -> Text {
-  wrapping.at_spaces(text, page_width, word => F64(word.char_count())).join("\n") + "\n"
+  var lines = List<Text>()
+  for word in split_at_lone_spaces(text) {
+    if edit lines.last() is some(line) and line.char_count() + 1 + word.char_count() <= page_width {
+      line.add(" {word}")
+    } else {
+      lines.push(word)
+    }
+  }
+
+  lines.join("\n") + "\n"
 }
 
 fn span(first: Int, last: Int) -> Text {
@@ -85,6 +110,11 @@ fn record_section(record: Record) -> Text {
     missing = gaps.sum(gap => gap.last - gap.first + 1)
     years = gaps.map(gap => span(gap.first, gap.last)).join(", ")
     text.add(" Left out: {missing.with_noun("missing year")} ({years}).")
+  }
+
+  for mark in record.unmatched_marks {
+    // This escapes any line break or other control character in the mark.
+    text.add(system.unquoted_line(" No year has the --missing mark \"{mark}\".").unquoted())
   }
 
   "RECORD\n" + paragraph(text)

@@ -5,6 +5,30 @@ fn goal(years: Int, risk: Chance = Chance(1, 10), allowed: Int = 0) -> Target {
   Target { years, allowed, risk }
 }
 
+fn section_with(mark: Str) -> Text { record_section(record.parse("1990,1", [mark])) }
+
+test "a mark is shown as it was typed, apart from its padding and control characters" {
+  (mark, shown) = each(
+    (" ", ""),
+    ("a   b\tc", "a   b\tc"),
+    (`"a\b"`, `"a\b"`),
+    ("\u{2212}999", "\u{2212}999"),
+    ("-99\n-999", `-99\x0a-999`),
+    ("\u{1b}[2J", `\x1b[2J`),
+  )
+  expect section_with(mark)
+    == "RECORD\n1 reading, 1990. No year has the --missing mark \"{shown}\".\n"
+}
+
+test "a mark wraps with the paragraph, but not inside a run of spaces" {
+  word = "x".repeat(38)
+  expect section_with("{word} b").ends_with(" mark \"{word}\nb\".\n")
+  expect section_with("{word}  b").ends_with(" mark\n\"{word}  b\".\n")
+
+  long = "x".repeat(2000)
+  expect section_with(long).ends_with(" mark\n\"{long}\".\n")
+}
+
 // Worked out by hand from the 15 orderings of 4 past years and 2 future ones.
 test "the table has a row for each level, with bounds for a tie" {
   expect odds_section(record_of("2.5 3.1 1.9 2.50"), goal(2), :fraction) == """
