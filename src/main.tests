@@ -166,6 +166,16 @@ test "a header that only mentions the year in its second cell is skipped" with s
   })
 }
 
+test "--help prints the help" with scenarios {
+  arguments = each("--help", "-h", "pier.csv --years 3 --help")
+  with_tool(() => {
+    run = run_command(arguments)
+    expect run.exit_code == 0 and run.stderr == ""
+    expect run.stdout.starts_with("usage: highwater [options] FILE\nGives the exact odds ")
+    expect run.stdout.ends_with(" such as -999 (can be repeated)\n  -h, --help\n")
+  })
+}
+
 test "--years and --exact reach the table" with scenarios {
   with_tool(() => {
     expect run_command("- --years 3", input: "1990,1").stdout.contains(" 75.00% ")

@@ -35,4 +35,9 @@ if [ -w /dev/full ]; then
   "$PROGRAM" "$example" > /dev/full 2> out || code=$?
   [ "$code" = 3 ] || { echo "lost output should exit with 3, and not $code"; exit 1; }
   expect_text 'the report is incomplete'
+
+  code=0
+  "$PROGRAM" --help > /dev/full 2> out || code=$?
+  [ "$code" = 3 ] || { echo "lost help should exit with 3, and not $code"; exit 1; }
+  expect_text 'highwater: the help is incomplete: "standard output": the disk is full'
 fi
