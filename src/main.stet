@@ -62,9 +62,15 @@ fn main() -> u8 {
     }
   }
 
-  // `cli.report` returns 0 for --help.
-  claim cli.report called or (result == 0) == (io.write_stdout returned _)
-  claim if record.parse returned _ { (result == 0) == (io.write_stdout returned _) }
+  // The exit code says whether the output was written.
+  claim (result == 0) == (io.write_stdout returned _)
+  claim (result == 3) == (io.write_stdout failed _)
+
+  // Nothing is printed in another way, whose failure main wouldn't see. The library only prints
+  // help.
+  claim never uses Stdout except [cli.read, cli.report, io.write_stdout]
+  claim before cli.read<Options>(_, _, _, _, prints_help) { not prints_help }
+  claim before cli.report(refusal) { refusal.reason != :help }
 
   // There's a report unless the options or the record are refused, or the file can't be read.
   claim io.write_stdout called
@@ -72,7 +78,6 @@ fn main() -> u8 {
     or io.reader_or_stdin failed _
     or io.Reader.read_all failed _
     or record.parse failed _
-  claim never uses Stdout except [cli.read, cli.report, io.write_stdout]
 
   options = cli.read<Options>("highwater") catch e { return cli.report(e) }
   goal = options.target() catch e { return cli.report(e) }
