@@ -63,9 +63,9 @@ report names it instead, since it may be mistyped:
 
     4 readings, 1990 to 1993. No year has the --missing mark "999".
 
-The exit code is 0 for any report, 1 for a record that's damaged, is empty or has a header that puts
-`year` second, 2 for a wrong option or a file that can't be read, and 3 if the report couldn't be
-written.
+The exit code is 0 for any report or the help, 1 for a record that's damaged, is empty or has a
+header that puts `year` second, 2 for a wrong option or a file that can't be read, and 3 if the
+report or the help couldn't be written.
 
 The trend test is exact at any length, which is slow for a very long record: 200 readings take
 under a second, 500 a few seconds, and 1,000 a minute or more and up to 600 MB. The time also grows
@@ -113,8 +113,8 @@ Proved, of the report:
   the recommendation. A record that never falls always gets one of those two cautions.
 - A target is accepted just if `--allow` is less than `--years`, and `--risk` was read as a chance
   above 0% and below 100%.
-- The command prints the report for the bytes and the options that it read. Once it has accepted a
-  record, it exits with 0 just if the report was written.
+- The command prints the report for the bytes and the options that it read, or else the help that
+  was asked for. It exits with 0 just if that was written, and with 3 just if writing it failed.
 
 Only tested:
 
@@ -123,7 +123,8 @@ Only tested:
 - The rest of the wording, which includes the table's headings and ranks, the sections on the record
   and the trend test, the line that gives the target, and the words of the two cautions.
 - That the section on the record names the marks that were found to match no year, and their order.
-- Reading the command line and `--risk`, opening the file, and the messages and exit codes for errors.
+- Reading the command line and `--risk`, opening the file, the messages for errors, and exit codes 1
+  and 2.
 - That the library reads a number's digits rightly, and that its order for heights is that of the
   numbers.
 

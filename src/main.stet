@@ -49,17 +49,29 @@ fn report_error(exit_code: u8, message: Str) -> u8 {
   io.report(exit_code, "highwater: {system.unquoted_line(message)}")
 }
 
+fn help_text(request: cli.Error) -> Text { request.help.map(line => "{line}\n").join("") }
+
+// Returns the exit code. `name` is what a message calls the text.
+fn print(text: Str, name: Str) -> u8 {
+  io.write_stdout(text) catch e { return report_error(3, "the {name} is incomplete: {e}") }
+  0
+}
+
 fn main() -> u8 {
-  // The report is for the input and the options that were read, and is printed whole.
+  // What's printed is the help that was asked for, or else the whole report for the input and the
+  // options that were read.
   claim before io.write_stdout(printed) {
-    any cli.read<Options>(_, _, _, _, _) returned given {
-      any io.Reader.read_all(_, _) returned contents {
-        record.parse(contents.utf8_lossy(), given.missing) returns parsed
-          and given.target() returns wanted
-          and printed
-            == report.write(parsed, wanted, if given.exact { :fraction } else { :percent })
+    (any cli.read<Options>(_, _, _, _, _) failed request {
+      request.reason == :help and printed == help_text(request)
+    })
+      or any cli.read<Options>(_, _, _, _, _) returned given {
+        any io.Reader.read_all(_, _) returned contents {
+          record.parse(contents.utf8_lossy(), given.missing) returns parsed
+            and given.target() returns wanted
+            and printed
+              == report.write(parsed, wanted, if given.exact { :fraction } else { :percent })
+        }
       }
-    }
   }
 
   // The exit code says whether the output was written.
@@ -72,14 +84,17 @@ fn main() -> u8 {
   claim before cli.read<Options>(_, _, _, _, prints_help) { not prints_help }
   claim before cli.report(refusal) { refusal.reason != :help }
 
-  // There's a report unless the options or the record are refused, or the file can't be read.
+  // There's output unless the options or the record are refused, or the file can't be read.
   claim io.write_stdout called
     or cli.report called
     or io.reader_or_stdin failed _
     or io.Reader.read_all failed _
     or record.parse failed _
 
-  options = cli.read<Options>("highwater") catch e { return cli.report(e) }
+  options = cli.read<Options>("highwater", prints_help: false) catch e {
+    return if e.reason == :help { print(help_text(e), "help") } else { cli.report(e) }
+  }
+
   goal = options.target() catch e { return cli.report(e) }
   input = io.reader_or_stdin(options.file.path()).read_all() catch e {
     return report_error(2, "{e}")
@@ -91,9 +106,5 @@ fn main() -> u8 {
   }
 
   notation: report.Notation = if options.exact { :fraction } else { :percent }
-  io.write_stdout(report.write(history, goal, notation)) catch e {
-    return report_error(3, "the report is incomplete: {e}")
-  }
-
-  0
+  print(report.write(history, goal, notation), "report")
 }
