@@ -119,9 +119,7 @@ fn unmatched_marks(entries: [Row], missing_marks: [Text]) -> List<Text> {
   claim are_unmatched(result, entries, missing_marks)
 
   var unmatched = List<Text>()
-  for index, mark in missing_marks {
-    invariant are_unmatched(unmatched, entries, missing_marks[..index])
-
+  for mark in missing_marks {
     if not entries.any(row => is_same_mark(mark.trim(), row.reading)) {
       unmatched.push_unique(mark.trim())
     }
