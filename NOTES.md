@@ -14,6 +14,9 @@ None.
 7. When the trend test fails, every recommendation warns me that its assumption is in doubt.
 8. A record whose header puts `year` second never gets a report.
 9. The report names every mark of mine that matches no year, and no mark that matches one.
+10. A height MEETS or MISSES my target only if it does so at every rank that it could have.
+11. All heights above my highest reading get the same odds, however high they are.
+12. When the trend test fails, every height's paragraph warns me.
 
 ## Other rules
 The owner has settled these:
@@ -22,6 +25,14 @@ The owner has settled these:
 - A risk target covers the whole period, and a risk equal to it meets it.
 - The report gives the odds of both "exactly" and "at least" so many exceedances.
 - A last line needs no line ending. Skipped lines aren't listed.
+- A `--height` that isn't a number is refused before the record is read. Missing marks don't
+  apply to it.
+- Heights keep the order given. Those that are equal as numbers are answered once, as first spelled.
+- The HEIGHTS table has just the "or more" columns of the ODDS table, aligned and rounded as they are.
+- A height's paragraph lists the years of the readings strictly above it, as missing years are listed.
+  Its risk is written as in the recommendation, without the words on ties.
+- Only the paragraph of a height above the highest reading says that it's higher than the record.
+- If the record couldn't be tested for a trend, every height's paragraph says so.
 
 The rest are the program's own choices:
 - Tied readings are taken to be rounded. The odds are about the true heights, which never tie, so a
@@ -47,3 +58,5 @@ The rest are the program's own choices:
 - Spaces and tabs inside such a mark are kept, and any other control character is escaped, as in `\x0a`.
 - Capitals count in a mark, so `--missing na` doesn't match a year's `NA`. An empty mark matches an
   empty reading, but not a year that has no line.
+- A `--height` has the same padding as a mark, and is shown without it. The double quotes that a
+  cell may have aren't part of a number, so a height can't have them.
