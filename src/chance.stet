@@ -39,6 +39,11 @@ pub fn Chance.is_at_most(self, other: Chance) -> Bool {
   @numerator.mul(other.denominator).compare(other.numerator.mul(@denominator)) <= 0
 }
 
+// The chance that the event doesn't happen.
+pub fn Chance.opposite(self) -> Chance {
+  Chance { numerator: @denominator.sub(@numerator), denominator: @denominator }
+}
+
 pub fn Chance.is_impossible(self) -> Bool { @numerator.is_zero() }
 
 pub fn Chance.is_certain(self) -> Bool {

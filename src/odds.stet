@@ -7,7 +7,7 @@ import ./orderings
 pub type Count = Int where it >= 0
 
 // A place among the past readings, where 1 is the highest.
-pub type Rank = Size where it >= 1
+pub type Rank = Int where it >= 1
 
 // The chances that a level is exceeded in some number of the future years.
 pub data Odds { exactly: Chance, at_least: Chance }
@@ -27,7 +27,7 @@ pub spec fn is_share(chance: Chance, count: Int, past: Int, future: Int) -> Bool
 //     C(rank - 1 + k, k) * C(past - rank + future - k, future - k)
 //
 // This works with that count's share of the whole, and goes from each k to the next by a ratio. So
-// it takes rank + times steps, however many years there are.
+// it takes at most rank + times steps, however many years there are.
 pub fn of_rank(past: Integer, future: Count, rank: Rank, times: Count) -> Odds {
   require past.compare(Integer.from_int(rank)) >= 0
   spec n = past.value()
@@ -39,23 +39,9 @@ pub fn of_rank(past: Integer, future: Count, rank: Rank, times: Count) -> Odds {
     return Odds { exactly: Chance(0, 1), at_least: Chance(0, 1) }
   }
 
-  // There's no exceedance if the highest `rank` of all the years are past ones.
   years = past.add_int(future)
-  var exactly = Integer.from_int(1), whole = Integer.from_int(1)
-  for place in 0..rank {
-    invariant orderings.is_share(
-      exactly.value(),
-      whole.value(),
-      orderings.total(n - place, future),
-      n,
-      future,
-    )
-
-    proof orderings.share_by_first_year(n - place, future)
-    exactly = exactly.mul(past.sub_int(place))
-    whole = whole.mul(years.sub_int(place))
-  }
-
+  unexceeded = of_no_exceedance(past, future, rank)
+  var exactly = unexceeded.numerator, whole = unexceeded.denominator
   proof orderings.exactly_is_a_product(n, future, rank, 0)
   var at_least = copy whole
   for k in 0..times {
@@ -75,9 +61,10 @@ pub fn of_rank(past: Integer, future: Count, rank: Rank, times: Count) -> Odds {
     )
 
     proof orderings.ratio_to_next_count(n, future, rank, k)
-    scale = years.sub_int(rank + k).mul_int(k + 1)
+    above = Integer.from_int(rank).add_int(k)
+    scale = years.sub(above).mul_int(k + 1)
     at_least = at_least.sub(exactly).mul(scale)
-    exactly = exactly.mul_int(rank + k).mul_int(future - k)
+    exactly = exactly.mul(above).mul_int(future - k)
     whole = whole.mul(scale)
   }
 
@@ -85,6 +72,52 @@ pub fn of_rank(past: Integer, future: Count, rank: Rank, times: Count) -> Odds {
     exactly: Chance { numerator: exactly, denominator: whole },
     at_least: Chance { numerator: at_least, denominator: whole },
   }
+}
+
+// There's no exceedance if the highest `rank` of all the years are past ones, or equally if each
+// future year falls below them. Either count may be huge, so this goes by the smaller.
+fn of_no_exceedance(past: Integer, future: Count, rank: Rank) -> Chance {
+  require past.compare(Integer.from_int(rank)) >= 0
+  spec n = past.value()
+  claim is_share(result, orderings.total(n - rank, future), n, future)
+
+  var part = Integer.from_int(1), whole = Integer.from_int(1)
+  if rank <= future {
+    years = past.add_int(future)
+    for place in 0..rank {
+      invariant orderings.is_share(
+        part.value(),
+        whole.value(),
+        orderings.total(n - place, future),
+        n,
+        future,
+      )
+
+      proof orderings.share_by_first_year(n - place, future)
+      part = part.mul(past.sub_int(place))
+      whole = whole.mul(years.sub_int(place))
+    }
+  } else {
+    below = past.sub_int(rank)
+    for year in 0..future {
+      part = part.mul(below.add_int(year + 1))
+      whole = whole.mul(past.add_int(year + 1))
+    }
+  }
+
+  Chance { numerator: part, denominator: whole }
+}
+
+// Returns the chance that `times` or more of the `future` years exceed `rank`. Rank 0 is never
+// exceeded, and the rank below the last is exceeded every year.
+//
+// That happens unless `rank` or more past years exceed the future one at rank `times`. Swapping the
+// past and the future in this way takes at most past + rank steps, however large the others are.
+pub fn of_at_least(past: Size, future: Integer, rank: Size, times: Count) -> Chance {
+  require rank <= past + 1, times >= 1
+
+  if future.compare(Integer.from_int(times)) < 0 { return Chance(0, 1) }
+  of_rank(future, past, times, rank).at_least.opposite()
 }
 
 // How many of the future years exceed a level.

@@ -40,6 +40,30 @@ test "the odds match a list of every ordering" {
   }
 }
 
+fn or_more(past: Size, future: Int, rank: Size, times: Count) -> Text {
+  of_at_least(past, Integer.from_int(future), rank, times).fraction()
+}
+
+test "the odds of so many or more match that list, and reach a rank beyond each end" {
+  past = each(1..=6)
+  future = each(0..=6)
+  all = list_orderings(past, future)
+  for times in 1..=future + 1 {
+    expect or_more(past, future, 0, times) == "0"
+    expect or_more(past, future, past + 1, times) == if times <= future { "1" } else { "0" }
+    for rank in 1..=past {
+      count = all.count(ordering => exceedances(ordering, rank) >= times)
+      expect or_more(past, future, rank, times) == Chance(count, all.size).fraction()
+    }
+  }
+}
+
+test "the odds of any number of exceedances take only a few steps" {
+  // Every future year exceeds the lowest of 2 readings if the lowest year of all is a past one.
+  most = Int.max_value()
+  expect or_more(2, most, 2, most) == "2/9223372036854775809"
+}
+
 test "a tie's bounds include a peak at one of its middle ranks" {
   // Of the 10 orderings, 3, 4 and 3 have exactly one exceedance of ranks 1, 2 and 3.
   expect Event.exactly(1).bounds(3, 2, 1, 3).fractions() == "3/10 to 2/5"
