@@ -3,6 +3,7 @@ import cli
 import io
 import system
 import ./chance
+import ./heights { Height }
 import ./odds { Count }
 import ./record
 import ./report
@@ -17,12 +18,13 @@ data Options {
   years: Years = 20,    // how many years to look ahead
   risk: Text = "10%",   // the largest acceptable risk over all those years, such as 2.5% or 1/40
   allow: Count = 0,     // how many exceedances in those years are acceptable
+  height: List<Text>,   // a height of your own to give the odds for, such as 3.42
   exact: Bool,          // show the odds as exact fractions
   missing: List<Text>,  // a reading that marks a missing year, such as -999
 }
 
 Options is cli.Cli {
-  file as "FILE", risk as "--risk CHANCE", missing as "--missing MARK"
+  file as "FILE", risk as "--risk CHANCE", height as "--height H", missing as "--missing MARK"
 }
 
 fn Options.target(self) -> Target {
@@ -43,6 +45,11 @@ fn Options.target(self) -> Target {
   }
 
   Target { years: @years, allowed: @allow, risk }
+}
+
+fn Options.heights(self) -> List<Height> {
+  heights.parse(@height)
+    else fail cli.invalid("highwater", "--height has to be a number, such as 3.42")
 }
 
 fn report_error(exit_code: u8, message: Str) -> u8 {
@@ -68,8 +75,9 @@ fn main() -> u8 {
         any io.Reader.read_all(_, _) returned contents {
           record.parse(contents.utf8_lossy(), given.missing) returns parsed
             and given.target() returns wanted
+            and given.heights() returns asked
             and printed
-              == report.write(parsed, wanted, if given.exact { :fraction } else { :percent })
+              == report.write(parsed, wanted, asked, if given.exact { :fraction } else { :percent })
         }
       }
   }
@@ -96,6 +104,7 @@ fn main() -> u8 {
   }
 
   goal = options.target() catch e { return cli.report(e) }
+  own_heights = options.heights() catch e { return cli.report(e) }
   input = io.reader_or_stdin(options.file.path()).read_all() catch e {
     return report_error(2, "{e}")
   }
@@ -106,5 +115,5 @@ fn main() -> u8 {
   }
 
   notation: report.Notation = if options.exact { :fraction } else { :percent }
-  print(report.write(history, goal, notation), "report")
+  print(report.write(history, goal, own_heights, notation), "report")
 }

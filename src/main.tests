@@ -172,6 +172,7 @@ test "--help prints the help" with scenarios {
     run = run_command(arguments)
     expect run.exit_code == 0 and run.stderr == ""
     expect run.stdout.starts_with("usage: highwater [options] FILE\nGives the exact odds ")
+    expect run.stdout.contains("\n  --height H      a height of your own to give the odds for, ")
     expect run.stdout.ends_with(" such as -999 (can be repeated)\n  -h, --help\n")
   })
 }
@@ -205,6 +206,35 @@ test "a target that makes no sense is refused" with scenarios {
   with_tool(() => {
     expect run_command("pier.csv {options}")
       == CommandResult { exit_code: 2, stderr: "highwater: {message} (see --help)\n" }
+  })
+}
+
+test "a height that isn't a number is refused before the record is read" with scenarios {
+  height = each("4,10", "''", "NA", "-", "3.4m", `'"3.4"'`, "inf", "1e72057594037927936")
+  with_tool(() => {
+    expect run_command("{each("-", "x")} --height 4.1 --height {height}", "1990,3.4\n1991,oops\n")
+      == CommandResult {
+        exit_code: 2,
+        stderr: "highwater: --height has to be a number, such as 3.42 (see --help)\n",
+      }
+  })
+}
+
+test "heights follow the whole of the usual report, and aren't taken for missing marks"
+    with scenarios {
+  with_tool(() => {
+    usual = run_command("pier.csv --missing -999").stdout
+    expect run_command("pier.csv --missing -999 --height -999").stdout.starts_with(
+      usual + """
+
+        HEIGHTS
+        How often each height will be exceeded, as closely as ranks can tell.
+
+        Height      1 or more      2 or more      3 or more
+          -999  99.56-100.00%  98.70-100.00%  97.40-100.00%
+
+        """
+    )
   })
 }
 

@@ -131,7 +131,7 @@ fn unmatched_marks(entries: [Row], missing_marks: [Text]) -> List<Text> {
 // The library clamps an exponent to this, which would put such numbers in the wrong order.
 const exponent_limit = 1 << 56
 
-fn parse_number(text: Str) -> decimal.Unbounded? {
+pub fn parse_number(text: Str) -> decimal.Unbounded? {
   claim result == number_in(text)
 
   if (try decimal.split(text)).exponent.abs() >= exponent_limit { return none }

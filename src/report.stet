@@ -1,11 +1,14 @@
 // Puts the results into words.
+part report_heights
+
 import big { Integer }
 import system
 import unicode
 import ./advice { Shortfall }
 import ./chance { Bounds, Chance }
+import ./heights { Height }
 import ./levels { Level, best_rank, worst_rank }
-import ./odds { Event }
+import ./odds { Count, Event }
 import ./orderings
 import ./record { Reading, Record }
 import ./target { Target }
@@ -31,9 +34,19 @@ const untested_note = """
 
   """
 
-// The recommendation comes last, where a terminal leaves it in view.
-pub fn write(record: Record, target: Target, notation: Notation) -> Text {
+pub fn write(record: Record, target: Target, heights: [Height], notation: Notation) -> Text {
   spec tested = trend.measure(record)
+  claim if heights.is_empty() { result == main_sections(record, target, tested, notation) }
+
+  measured = trend.measure(record)
+  sections = main_sections(record, target, measured, notation)
+  if heights.is_empty() { return sections }
+
+  sections + "\n" + heights_section(heights, record, target, notation)
+}
+
+// The recommendation comes last, where a terminal leaves it in view.
+fn main_sections(record: Record, target: Target, tested: Trend, notation: Notation) -> Text {
   claim result.starts_with(record_section(record))
   claim result.contains(odds_section(record, target, notation))
   claim result.contains(trend_section(tested, notation))
@@ -50,19 +63,18 @@ pub fn write(record: Record, target: Target, notation: Notation) -> Text {
   }
 
   // Advice is never given without a caution if the water has never once been lower than before.
-  claim if trend.pairs_with(record.readings, -1) == 0 {
+  claim if tested == trend.measure(record) and trend.pairs_with(record.readings, -1) == 0 {
     result.ends_with(trend_warning) or result.ends_with(untested_note)
   }
 
-  measured = trend.measure(record)
   sections = [
     record_section(record),
     odds_section(record, target, notation),
-    trend_section(measured, notation),
+    trend_section(tested, notation),
     advice_section(record, target),
   ].join("\n")
 
-  match measured.verdict(significance) {
+  match tested.verdict(significance) {
     :rising => sections + "\n" + trend_warning
     :cannot_tell => sections + "\n" + untested_note
     :no_rise_found => sections

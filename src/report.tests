@@ -151,10 +151,37 @@ expect advice_section(record_of("3 9 9 7"), goal(1, Chance(1, 5))).ends_with("""
 test "either kind of recommendation has the warning, just when the trend test fails" {
   (risk, finding) = each((Chance(1, 2), "The lowest recorded"), (Chance(1, 100), "TOO SHORT"))
   (heights, is_rising) = each(("1 2 3 5 4", true), ("2 1 3 5 4", false), ("5 4 3 2 1", false))
-  text = write(record_of(heights), goal(1, risk), each(:percent, :fraction))
+  text = write(record_of(heights), goal(1, risk), [], each(:percent, :fraction))
   expect text.contains(finding)
   expect text.contains("WARNING") == is_rising
   expect not text.contains("Note:")
 }
 
-expect write(record_of("1 2 3"), goal(1), :percent).ends_with(untested_note)
+expect write(record_of("1 2 3"), goal(1), [], :percent).ends_with(untested_note)
+
+fn asked(spellings: Str) -> List<Height> {
+  heights.parse(spellings.words().map(word => "{word}"))
+    else panic("the test's heights are invalid")
+}
+
+// The ranks of 2.5 are as in the table of levels above.
+test "the table of heights has a row for each, in the order given" {
+  rows = height_rows(asked("2.500 4 3 -1"), record_of("2.5 3.1 1.9 2.50"), goal(2), :fraction)
+  expect aligned(rows) == """
+    Height   1 or more    2 or more  3 or more
+     2.500  3/5 to 4/5   1/5 to 2/5          0
+         4    0 to 1/3    0 to 1/15          0
+         3  1/3 to 3/5  1/15 to 1/5          0
+        -1  14/15 to 1     2/3 to 1          0
+
+    """
+}
+
+test "the table of heights has the column that the target limits" {
+  expect aligned(height_rows(asked("1 2"), record_of("1"), goal(9, allowed: 4), :percent)) == """
+    Height    1 or more    2 or more    3 or more    5 or more
+         1       90.00%       80.00%       70.00%       50.00%
+         2  0.00-90.00%  0.00-80.00%  0.00-70.00%  0.00-50.00%
+
+    """
+}
