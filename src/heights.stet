@@ -3,7 +3,8 @@ import big { Integer }
 import decimal
 import ./chance { Bounds }
 import ./odds { Count }
-import ./record { Reading }
+import ./record { Reading, Span }
+import ./target { Target }
 
 // `written` is the height as the user spelled it, without its padding.
 pub data Height { number: decimal.Unbounded, written: Text }
@@ -20,6 +21,22 @@ pub fn parse(texts: [Text]) -> List<Height>? {
   }
 
   heights
+}
+
+// Returns the runs of years whose readings are strictly above this height.
+pub fn Height.exceeded_in(self, readings: [Reading]) -> List<Span> {
+  var spans = List<Span>()
+  for reading in readings {
+    if reading.height.compare(@number) <= 0 { continue }
+
+    if edit spans.last() is some(span) and span.last + 1 == reading.year {
+      span.last = reading.year
+    } else {
+      spans.push(Span { first: reading.year, last: reading.year })
+    }
+  }
+
+  spans
 }
 
 // The ranks `first..=last` that a height could have among `past` readings. Rank 0 is above them
@@ -45,4 +62,12 @@ pub fn Ranks.bounds(self, years: Count, times: Count) -> Bounds {
     low: odds.of_at_least(@past, future, @first, times),
     high: odds.of_at_least(@past, future, @last, times),
   }
+}
+
+pub type Verdict = meets | misses | cannot_tell
+
+pub fn Ranks.verdict(self, target: Target) -> Verdict {
+  risk = @bounds(target.years, target.allowed + 1)
+  if risk.high.is_at_most(target.risk) { return :meets }
+  if risk.low.is_at_most(target.risk) { :cannot_tell } else { :misses }
 }

@@ -1,3 +1,4 @@
+import ./chance { Chance }
 import ./helpers { record_of }
 
 fn spellings(texts: [Text]) -> Text? { (try parse(texts)).map(height => height.written).join(" ") }
@@ -36,4 +37,16 @@ test "any other height lies between two ranks, however near it is to a reading" 
   expect ranked("5.01") == (2, 3)
   expect ranked("4.99") == (5, 6)
   expect ranked("-10") == (6, 7)
+}
+
+// Next year exceeds rank r of 4 with chance r / 5, so these ranks have a risk of 20% to 60%.
+test "a verdict needs every rank to agree, and a risk equal to the target meets it" {
+  (millionths, verdict) = each(
+    (199_999, Verdict.misses),
+    (200_000, Verdict.cannot_tell),
+    (599_999, Verdict.cannot_tell),
+    (600_000, Verdict.meets),
+  )
+  target = Target { years: 1, allowed: 0, risk: Chance(millionths, 1_000_000) }
+  expect Ranks { past: 4, first: 1, last: 3 }.verdict(target) == verdict
 }

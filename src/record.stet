@@ -207,10 +207,10 @@ fn from_entries(entries: [Row], missing_marks: [Text]) -> Record {
 }
 
 // A run of years, with both ends included.
-pub data Gap { first: Int, last: Int }
+pub data Span { first: Int, last: Int }
 
 // Returns the years that have no reading, whether they're marked as missing or have no line.
-pub fn Record.gaps(self) -> List<Gap> {
+pub fn Record.gaps(self) -> List<Span> {
   claim every year in @first_year..=@last_year {
     (any gap in result { gap.first <= year <= gap.last })
       != (any reading in @readings { reading.year == year })
@@ -219,7 +219,7 @@ pub fn Record.gaps(self) -> List<Gap> {
   claim every gap in result { @first_year <= gap.first <= gap.last <= @last_year }
   claim result.sum(gap => gap.last - gap.first + 1) + @readings.size == @last_year - @first_year + 1
 
-  var gaps = List<Gap>(), expected = Int(@first_year)
+  var gaps = List<Span>(), expected = Int(@first_year)
   for index, reading in @readings {
     invariant expected == if index == 0 { Int(@first_year) } else { @readings[index - 1].year + 1 }
     invariant every gap in gaps { @first_year <= gap.first <= gap.last < expected }
@@ -231,12 +231,12 @@ pub fn Record.gaps(self) -> List<Gap> {
     invariant gaps.sum(gap => gap.last - gap.first + 1) + index == expected - @first_year
 
     if reading.year > expected {
-      gaps.push(Gap { first: expected, last: Int(reading.year) - 1 })
+      gaps.push(Span { first: expected, last: Int(reading.year) - 1 })
     }
 
     expected = Int(reading.year) + 1
   }
 
-  if expected <= @last_year { gaps.push(Gap { first: expected, last: @last_year }) }
+  if expected <= @last_year { gaps.push(Span { first: expected, last: @last_year }) }
   gaps
 }

@@ -25,7 +25,7 @@ test "a missing year may be written in each way that README.md gives" {
   reading = each("", "\"\"", "\u{c}", "\"\r\"", "nA", "N/a", "NAN", "\" - \"", "-9.99e2")
   record = parse("1990,-.5\n , \n  # note\n{year},{reading}{each("", "\n", "\r\n")}", ["-999"])
   expect record.readings.size == 1
-  expect record.gaps() == [Gap { first: 1991, last: 1991 }]
+  expect record.gaps() == [Span { first: 1991, last: 1991 }]
 }
 
 test "padding around a mark or a cell makes no difference" {

@@ -6,11 +6,11 @@ import system
 import unicode
 import ./advice { Shortfall }
 import ./chance { Bounds, Chance }
-import ./heights { Height }
+import ./heights { Height, Ranks }
 import ./levels { Level, best_rank, worst_rank }
 import ./odds { Count, Event }
 import ./orderings
-import ./record { Reading, Record }
+import ./record { Reading, Record, Span }
 import ./target { Target }
 import ./trend { Trend }
 
@@ -42,7 +42,7 @@ pub fn write(record: Record, target: Target, heights: [Height], notation: Notati
   sections = main_sections(record, target, measured, notation)
   if heights.is_empty() { return sections }
 
-  sections + "\n" + heights_section(heights, record, target, notation)
+  sections + "\n" + heights_section(heights, record, target, measured, notation)
 }
 
 // The recommendation comes last, where a terminal leaves it in view.
@@ -113,15 +113,19 @@ fn span(first: Int, last: Int) -> Text {
   if first == last { "{first}" } else { "{first} to {last}" }
 }
 
+// As in "3 readings (1993, 2007 to 2008)".
+fn count_and_years(spans: [Span], noun: Str) -> Text {
+  count = spans.sum(run => run.last - run.first + 1)
+  "{count.with_noun(noun)} ({spans.map(run => span(run.first, run.last)).join(", ")})"
+}
+
 fn record_section(record: Record) -> Text {
   var text = "{record.readings.size.with_noun("reading")}, "
   text.add("{span(record.first_year, record.last_year)}.")
 
   gaps = record.gaps()
   if not gaps.is_empty() {
-    missing = gaps.sum(gap => gap.last - gap.first + 1)
-    years = gaps.map(gap => span(gap.first, gap.last)).join(", ")
-    text.add(" Left out: {missing.with_noun("missing year")} ({years}).")
+    text.add(" Left out: {count_and_years(gaps, "missing year")}.")
   }
 
   for mark in record.unmatched_marks {
@@ -315,12 +319,13 @@ fn finding(record: Record, target: Target) -> Text {
 }
 
 // This always gives the fraction, since a rounded risk can look equal to a target that it misses.
+fn risk_text(bounds: Bounds) -> Text { "{bounds.percent()} ({bounds.fractions()})" }
+
 fn risk_at(level: Level, record: Record, target: Target) -> Text {
   spec of_breach = bounds_at(level, target.breach(), record, target)
   claim result.starts_with("{of_breach.percent()} ({of_breach.fractions()})")
 
-  bounds = bounds_at(level, target.breach(), record, target)
-  risk = "{bounds.percent()} ({bounds.fractions()})"
+  risk = risk_text(bounds_at(level, target.breach(), record, target))
   if not level.is_tied() { return risk }
 
   "{risk}, depending on how its {level.tie_size()} tied readings rank"

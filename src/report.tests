@@ -185,3 +185,43 @@ test "the table of heights has the column that the target limits" {
 
     """
 }
+
+test "the years above a height run on until one is missing, lower or equal" {
+  lines = "-2,9\n-1,9\n0,9\n1,NA\n2,9\n3,5.0\n4,9\n5,1\n2147483646,6\n2147483647,6\n"
+  expect history_sentence(asked("5")[0], record.parse(lines))
+    == "5 was exceeded by 7 readings (-2 to 0, 2, 4, 2147483646 to 2147483647)."
+}
+
+fn answer_for(height: Str, readings: Str, target: Target) -> Text {
+  history = record_of(readings)
+  answer(asked(height)[0], history, target, trend.measure(history))
+}
+
+test "only a height above the highest reading is called higher than the record" {
+  target = goal(1, Chance(1, 5))
+  expect answer_for("9.01", "3 9 9 7 1", target).starts_with(
+    "9.01 was exceeded by no reading. It's higher than the record, and ranks can't say how much "
+      + "safer that makes it. Its risk is 0.00-16.67% (0 to 1/6), so it MEETS the target."
+  )
+  expect answer_for("9.0", "3 9 9 7 1", target).starts_with(
+    "9.0 was exceeded by no reading. Its risk is 16.66-33.34% (1/6 to 1/3), so the record "
+      + "CAN'T TELL whether it meets the target."
+  )
+  expect answer_for("8", "3 9 9 7 1", target).starts_with(
+    "8 was exceeded by 2 readings (2002 to 2003). Its risk is 33.33-50.00% (1/3 to 1/2), so it "
+      + "MISSES the target."
+  )
+}
+
+test "every height's paragraph ends with the caution that the trend test calls for" {
+  warning = " WARNING: The record shows a rising trend, so the real risk may be higher."
+  note = " Note: The record couldn't be tested for a rising trend."
+  readings = each("1 2 3 5 4", "1 2 3", "2 1 3 5 4")
+  text = write(record_of(readings), goal(1, Chance(1, 2)), asked("0 2.5 3 99"), :percent)
+  paragraphs = text.split_text("\n\n").map(lines => lines.words().list().join(" "))
+  for printed in paragraphs.last_items(4) {
+    expect printed.contains(" was exceeded by ")
+    expect printed.ends_with(warning) == (readings == "1 2 3 5 4")
+    expect printed.ends_with(note) == (readings == "1 2 3")
+  }
+}

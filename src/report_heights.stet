@@ -1,9 +1,17 @@
 // The report's section on the client's own heights.
 part of report
 
-fn heights_section(heights: [Height], record: Record, target: Target, notation: Notation) -> Text {
+fn heights_section(
+  heights: [Height],
+  record: Record,
+  target: Target,
+  tested: Trend,
+  notation: Notation,
+) -> Text {
   "HEIGHTS\nHow often each height will be exceeded, as closely as ranks can tell.\n\n"
     + aligned(height_rows(heights, record, target, notation))
+    + "\n"
+    + heights.map(height => paragraph(answer(height, record, target, tested))).join("\n")
 }
 
 // The numbers of exceedances that have an "or more" column in the table of odds.
@@ -32,4 +40,36 @@ fn height_row(height: Height, record: Record, target: Target, notation: Notation
   }
 
   row
+}
+
+// A client may be sent this alone, so it has its own caution.
+fn answer(height: Height, record: Record, target: Target, tested: Trend) -> Text {
+  possible = height.ranks(record.readings)
+  var text = history_sentence(height, record)
+  if possible.first == 0 {
+    text.add(" It's higher than the record, and ranks can't say how much safer that makes it.")
+  }
+
+  text.add(" {risk_sentence(possible, target)}")
+  match tested.verdict(significance) {
+    :rising => text + " WARNING: The record shows a rising trend, so the real risk may be higher."
+    :cannot_tell => text + " Note: The record couldn't be tested for a rising trend."
+    :no_rise_found => text
+  }
+}
+
+fn history_sentence(height: Height, record: Record) -> Text {
+  years = height.exceeded_in(record.readings)
+  higher = if years.is_empty() { "no reading" } else { count_and_years(years, "reading") }
+  "{height.written} was exceeded by {higher}."
+}
+
+fn risk_sentence(possible: Ranks, target: Target) -> Text {
+  verdict = match possible.verdict(target) {
+    :meets => "it MEETS the target"
+    :misses => "it MISSES the target"
+    :cannot_tell => "the record CAN'T TELL whether it meets the target"
+  }
+
+  "Its risk is {risk_text(possible.bounds(target.years, target.allowed + 1))}, so {verdict}."
 }
