@@ -225,3 +225,10 @@ test "every height's paragraph ends with the caution that the trend test calls f
     expect printed.ends_with(note) == (readings == "1 2 3")
   }
 }
+
+test "the plan is for a height's worst rank" {
+  expect plan_sentence(Ranks { past: 1, first: 0, last: 1 }, goal(1999))
+    == "At a 10.00% risk, plan for 1,799 exceedances in the next 1,999 years."
+  expect plan_sentence(Ranks { past: 9, first: 1, last: 2 }, goal(1))
+    == "At a 10.00% risk, plan for 1 exceedance in the next year."
+}

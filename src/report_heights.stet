@@ -51,6 +51,7 @@ fn answer(height: Height, record: Record, target: Target, tested: Trend) -> Text
   }
 
   text.add(" {risk_sentence(possible, target)}")
+  text.add(" {plan_sentence(possible, target)}")
   match tested.verdict(significance) {
     :rising => text + " WARNING: The record shows a rising trend, so the real risk may be higher."
     :cannot_tell => text + " Note: The record couldn't be tested for a rising trend."
@@ -72,4 +73,10 @@ fn risk_sentence(possible: Ranks, target: Target) -> Text {
   }
 
   "Its risk is {risk_text(possible.bounds(target.years, target.allowed + 1))}, so {verdict}."
+}
+
+fn plan_sentence(possible: Ranks, target: Target) -> Text {
+  planned = target.exceedances_to_plan_for(possible.past, possible.last)
+  "At a {target.risk.percent()} risk, plan for {planned.with_noun("exceedance")} in "
+    + "{next_years(target.years)}."
 }

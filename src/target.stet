@@ -64,6 +64,24 @@ pub fn Target.shortest_record(self, rank: Rank) -> Integer {
   enough
 }
 
+// Returns the fewest exceedances of `rank` for which the chance of more is within the risk.
+pub fn Target.exceedances_to_plan_for(self, past: Size, rank: Size) -> Count {
+  require rank <= past + 1
+
+  future = Integer.from_int(@years)
+  var least: Count = 0, enough = @years
+  while least < enough {
+    middle = least + (enough - least) / 2
+    if odds.of_at_least(past, future, rank, middle + 1).is_at_most(@risk) {
+      enough = middle
+    } else {
+      least = middle + 1
+    }
+  }
+
+  enough
+}
+
 pub proof fn Target.higher_rank_is_safer(self, past: Int, higher: Int, lower: Int) {
   require 1 <= higher <= lower <= past
   claim if @is_met(past, lower) { @is_met(past, higher) }

@@ -1,6 +1,10 @@
-fn needed(years: Count, allowed: Count, risk: Str, rank: Rank = 1) -> Text {
+fn goal(years: Count, allowed: Count, risk: Str) -> Target {
   limit = chance.parse(risk) else panic("the test's risk is invalid")
-  "{Target { years, allowed, risk: limit }.shortest_record(rank)}"
+  Target { years, allowed, risk: limit }
+}
+
+fn needed(years: Count, allowed: Count, risk: Str, rank: Rank = 1) -> Text {
+  "{goal(years, allowed, risk).shortest_record(rank)}"
 }
 
 // The highest of n readings is exceeded in m years with chance m / (n + m).
@@ -16,3 +20,17 @@ expect needed(20, 1, "10%") == "43"
 // The second highest is safe with chance n * (n - 1) / ((n + 20) * (n + 19)).
 expect needed(20, 0, "10%", rank: 2) == "371"
 expect needed(1, 0, "99%", rank: 3) == "3"
+
+// A lone reading is exceeded in more than k of m years with chance (m - k) / (m + 1).
+test "the plan is for the fewest exceedances that keep within the risk" {
+  expect goal(9, 0, "90%").exceedances_to_plan_for(1, 1) == 0
+  expect goal(9, 0, "30%").exceedances_to_plan_for(1, 1) == 6
+  expect goal(9, 0, "29.999%").exceedances_to_plan_for(1, 1) == 7
+  expect goal(9, 0, "9%").exceedances_to_plan_for(1, 1) == 9
+  expect goal(Int.max_value(), 0, "50%").exceedances_to_plan_for(1, 1) == (1 << 62) - 1
+}
+
+test "the plan ignores --allow, and below the record it's for every year" {
+  expect goal(9, 8, "30%").exceedances_to_plan_for(1, 1) == 6
+  expect goal(Int.max_value(), 0, "99.9%").exceedances_to_plan_for(35, 36) == Int.max_value()
+}
