@@ -232,3 +232,12 @@ test "the plan is for a height's worst rank" {
   expect plan_sentence(Ranks { past: 9, first: 1, last: 2 }, goal(1))
     == "At a 10.00% risk, plan for 1 exceedance in the next year."
 }
+
+test "the longest period is for a height's worst rank" {
+  expect period_sentence(Ranks { past: 9, first: 0, last: 1 }, goal(20))
+    == "It's known to meet the target for up to 1 year."
+  expect period_sentence(Ranks { past: 9, first: 0, last: 1 }, goal(20, Chance(999, 1000)))
+    == "It's known to meet the target for up to 8,991 years."
+  expect period_sentence(Ranks { past: 9, first: 1, last: 2 }, goal(20))
+    == "It isn't known to meet the target for any period."
+}

@@ -52,6 +52,7 @@ fn answer(height: Height, record: Record, target: Target, tested: Trend) -> Text
 
   text.add(" {risk_sentence(possible, target)}")
   text.add(" {plan_sentence(possible, target)}")
+  text.add(" {period_sentence(possible, target)}")
   match tested.verdict(significance) {
     :rising => text + " WARNING: The record shows a rising trend, so the real risk may be higher."
     :cannot_tell => text + " Note: The record couldn't be tested for a rising trend."
@@ -79,4 +80,11 @@ fn plan_sentence(possible: Ranks, target: Target) -> Text {
   planned = target.exceedances_to_plan_for(possible.past, possible.last)
   "At a {target.risk.percent()} risk, plan for {planned.with_noun("exceedance")} in "
     + "{next_years(target.years)}."
+}
+
+fn period_sentence(possible: Ranks, target: Target) -> Text {
+  period = target.longest_period(possible.past, possible.last)
+    else return "It isn't known to meet the target for any period."
+  noun = if period.to_int() == 1 { "year" } else { "years" }
+  "It's known to meet the target for up to {period.decimal().with_commas()} {noun}."
 }

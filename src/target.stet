@@ -6,7 +6,7 @@ import ./orderings
 
 // The chance of more than `allowed` exceedances in `years` years may be at most `risk`.
 pub data Target { years: Count, allowed: Count, risk: Chance }
-  where allowed < years and not risk.is_impossible()
+  where allowed < years and not risk.is_impossible() and not risk.is_certain()
 
 pub fn Target.breach(self) -> Event {
   claim result is :at_least(times) and times == @allowed + 1
@@ -80,6 +80,35 @@ pub fn Target.exceedances_to_plan_for(self, past: Size, rank: Size) -> Count {
   }
 
   enough
+}
+
+// Whether `rank` would meet the target if it were for `period` years.
+fn Target.accepts_for(self, period: Integer, past: Size, rank: Size) -> Bool {
+  require rank <= past + 1
+
+  odds.of_at_least(past, period, rank, @allowed + 1).is_at_most(@risk)
+}
+
+// Returns the most years for which `rank` would meet the target, or none if it wouldn't for any
+// period that's longer than `allowed`. Any rank but 0 is exceeded in the end, so there is a most.
+pub fn Target.longest_period(self, past: Size, rank: Rank) -> Integer? {
+  require rank <= past + 1
+
+  var met = Integer.from_int(@allowed + 1)
+  if not @accepts_for(met, past, rank) { return none }
+
+  var too_long = met.mul_int(2)
+  while @accepts_for(too_long, past, rank) {
+    met = too_long
+    too_long = too_long.mul_int(2)
+  }
+
+  while met.add_int(1).compare(too_long) < 0 {
+    middle = met.add(too_long).shr(1)
+    if @accepts_for(middle, past, rank) { met = middle } else { too_long = middle }
+  }
+
+  met
 }
 
 pub proof fn Target.higher_rank_is_safer(self, past: Int, higher: Int, lower: Int) {

@@ -34,3 +34,23 @@ test "the plan ignores --allow, and below the record it's for every year" {
   expect goal(9, 8, "30%").exceedances_to_plan_for(1, 1) == 6
   expect goal(Int.max_value(), 0, "99.9%").exceedances_to_plan_for(35, 36) == Int.max_value()
 }
+
+fn longest(allowed: Count, risk: Str, past: Size, rank: Rank) -> Text? {
+  "{try goal(allowed + 1, allowed, risk).longest_period(past, rank)}"
+}
+
+test "the longest period may have just the target's risk, and may be any length" {
+  expect longest(0, "4/11", 35, 1) == "20"
+  expect longest(0, "36.36%", 35, 1) == "19"
+  expect longest(0, "99.99999999999999999999%", 4, 1) == "39999999999999999999996"
+
+  // For a lone reading, (m - k) / (m + 1) is a half when m is 2k + 1.
+  expect longest(Int.max_value() - 1, "50%", 1, 1) == "18446744073709551613"
+}
+
+test "only a period that's longer than --allow counts" {
+  expect longest(0, "1/37", 35, 1) is none
+  expect longest(3, "1/5", 1, 1) == "4"
+  expect longest(3, "1/6", 1, 1) is none
+  expect longest(3, "99.9%", 35, 36) is none
+}
