@@ -14,6 +14,27 @@ expect_text '4.28 1 23.57% 8.45% 36.36% 12.79% 4.35%'
 expect_text '3.49 16-18 0.03-0.12% 0.15-0.48% 99.98-100.00% 99.87-99.97% 99.39-99.82%'
 expect_text 'The record needs 180 readings, 145 more than it has'
 
+# Heights add their section to the end of that report, and change nothing else.
+cat out - > expected <<'END'
+
+HEIGHTS
+How often each height will be exceeded, as closely as ranks can tell.
+
+Height     1 or more     2 or more     3 or more
+  4.00  59.93-75.06%  29.69-46.27%  13.11-24.82%
+  4.50   0.00-36.37%   0.00-12.80%    0.00-4.35%
+
+4.00 was exceeded by 2 readings (2007 to 2008). Its risk is 59.93-75.06% (178/297 to
+358/477), so it MISSES the target. At a 10.00% risk, plan for 4 exceedances in the next
+20 years. It's known to meet the target for up to 1 year.
+
+4.50 was exceeded by no reading. It's higher than the record, and ranks can't say how
+much safer that makes it. Its risk is 0.00-36.37% (0 to 4/11), so the record CAN'T TELL
+whether it meets the target. At a 10.00% risk, plan for 2 exceedances in the next 20
+years. It's known to meet the target for up to 3 years.
+END
+"$PROGRAM" "$example" --height 4.00 --height 4.50 | diff expected -
+
 # The p-value was worked out separately, by convolving a Mann-Whitney distribution for each tie.
 "$PROGRAM" - --years 5 --risk 30% --exact < "$example" > out
 expect_text 35732049667484092011849161232627394201/53818478991594504842013809049600000000
