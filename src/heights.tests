@@ -1,5 +1,5 @@
 import ./chance { Chance }
-import ./helpers { record_of }
+import ./helpers { Heights, record_from, record_of }
 
 fn spellings(texts: [Text]) -> Text? { (try parse(texts)).map(height => height.written).join(" ") }
 
@@ -49,4 +49,33 @@ test "a verdict needs every rank to agree, and a risk equal to the target meets 
   )
   target = Target { years: 1, allowed: 0, risk: Chance(millionths, 1_000_000) }
   expect Ranks { past: 4, first: 1, last: 3 }.verdict(target) == verdict
+}
+
+type Wall = Int where -1 <= it <= 8
+type Percent = Int where 1 <= it <= 99
+
+// This uses no odds. It deals the heights out to past and future years in every way, trusts the
+// wall whenever it MEETS the target, and counts the floods.
+test "someone who trusts a verdict of MEETS is flooded no more often than the target allows" (
+  readings: Heights,
+  extra: (helpers.Height, helpers.Height),
+  wall: Wall,
+  allows_one: Bool,
+  percent: Percent,
+) {
+  all = readings + [extra.0, extra.1]
+  allowed = if allows_one { 1 } else { 0 }
+  target = Target { years: 2, allowed, risk: Chance(percent, 100) }
+  some([own]) = parse(["{wall}"]) else panic("a wall is a number")
+  var deals = 0, floods = 0
+  for second in 0..all.size {
+    for first in 0..second {
+      deals += 1
+      past = all[..first] + all[first + 1..second] + all[second + 1..]
+      if own.ranks(record_from(past).readings).verdict(target) != :meets { continue }
+      if [all[first], all[second]].count(height => height > wall) > allowed { floods += 1 }
+    }
+  }
+
+  expect floods * 100 <= percent * deals
 }

@@ -588,3 +588,128 @@ test "the report agrees with the model on either side of a p-value of 5%" with s
   question = Question { heights, years: 3, allowed: 0, percent: 50, is_exact: each(true, false) }
   with_tool(() => check_report(question, 1))
 }
+
+// The chance of `times` or more exceedances in `years` years, at each rank that `wall` could have.
+fn Question.wall_chances(self, wall: Int, years: Int, times: Int) -> List<Ratio> {
+  above = @heights.count(height => height > wall)
+  tied = @heights.count(height => height == wall)
+  ranks: List<Int> = if tied == 0 {
+    [above, above + 1]
+  } else {
+    List.filled_by(tied, i => above + i + 1)
+  }
+
+  ranks.map(rank => model.at_least_for_height(@heights.size, years, rank, times))
+}
+
+fn Question.is_safe(self, wall: Int, years: Int, allowed: Int) -> Bool {
+  not @wall_chances(wall, years, allowed + 1).any(risk => @is_too_risky(risk))
+}
+
+fn Question.wall_table(self, walls: [Int]) -> Text {
+  var columns: List<Int> = [1, 2, 3]
+  if @allowed > 2 { columns.push(@allowed + 1) }
+
+  var text = "Height " + columns.map(times => "{times} or more").join(" ")
+  for wall in walls {
+    text.add(" {wall}")
+    for times in columns {
+      text.add(" {model.show(@wall_chances(wall, @years, times), @is_exact)}")
+    }
+  }
+
+  text
+}
+
+// The readings are for the years from 2001 on.
+fn Question.wall_history(self, wall: Int) -> Text {
+  if @heights.all(height => height < wall) {
+    return "no reading. It's higher than the record, and ranks can't say how much safer that makes it."
+  }
+
+  var runs = List<Text>(), year = 2001
+  for run in @heights.chunks_by(height => height > wall) {
+    if run[0] > wall {
+      runs.push(if run.size == 1 { "{year}" } else { "{year} to {year + run.size - 1}" })
+    }
+
+    year += run.size
+  }
+
+  count = @heights.count(height => height > wall)
+  if count == 0 { "no reading." } else { "{count.with_noun("reading")} ({runs.join(", ")})." }
+}
+
+fn Question.wall_paragraph(self, wall: Int) -> Text {
+  risks = @wall_chances(wall, @years, @allowed + 1)
+  too_risky = risks.count(risk => @is_too_risky(risk))
+  verdict = if too_risky == 0 {
+    "it MEETS"
+  } else if too_risky == risks.size {
+    "it MISSES"
+  } else {
+    "the record CAN'T TELL whether it meets"
+  }
+
+  var planned = 0, longest = @allowed
+  while not @is_safe(wall, @years, planned) { planned += 1 }
+  while @is_safe(wall, longest + 1, @allowed) { longest += 1 }
+
+  period = if @years == 1 { "year" } else { "{@years} years" }
+  lasting = if longest == @allowed {
+    "It isn't known to meet the target for any period."
+  } else {
+    "It's known to meet the target for up to {longest.with_noun("year")}."
+  }
+
+  "{wall} was exceeded by {@wall_history(wall)} Its risk is {model.show(risks, false)} "
+    + "({model.show(risks, true)}), so {verdict} the target. At a {@percent}.00% risk, plan for "
+    + "{planned.with_noun("exceedance")} in the next {period}. {lasting}"
+}
+
+fn Question.wall_caution(self) -> Text {
+  if not model.p_value(@heights).is_above(model.ratio(5, 100)) {
+    " WARNING: The record shows a rising trend, so the real risk may be higher."
+  } else if model.p_value(@heights.sorted()).is_above(model.ratio(5, 100)) {
+    " Note: The record couldn't be tested for a rising trend."
+  } else {
+    ""
+  }
+}
+
+test "the answers for heights agree with a plain model" (seed: u64) with scenarios {
+  set_time_limit(120s)
+  var rng = random.new(seed)
+
+  // The readings are even, so an odd wall is never one of them.
+  spread = rng.choice([2, 4, 12]) else 1
+  drift = rng.between(0, 1)
+  heights = List.filled_by(rng.between(1, 12), i => 2 * (rng.below(spread) + i * drift))
+  years = rng.between(1, 15)
+  question = Question {
+    heights,
+    years,
+    allowed: rng.below(min(years, 5)),
+    percent: rng.between(1, 80),
+    is_exact: rng.below(2) == 0,
+  }
+
+  highest = heights.max() else panic("a record has a reading")
+  walls = List.filled_by(6, _ => rng.between(-1, highest + 2))
+  var input = "", distinct = List<Int>()
+  for index, height in heights { input.add("{2001 + index},{height}\n") }
+  for wall in walls { distinct.push_unique(wall) }
+
+  with_tool(() => {
+    run = run_command(
+      "- --years {years} --allow {question.allowed} --risk {question.percent}% "
+        + walls.map(wall => "--height {wall}").join(" ")
+        + if question.is_exact { " --exact" } else { "" },
+      input,
+    )
+    caution = question.wall_caution()
+    expect run.stdout.words().list().join(" ").cut_text(" as closely as ranks can tell. ").1
+      == question.wall_table(distinct)
+        + distinct.map(wall => " {question.wall_paragraph(wall)}{caution}").join("")
+  })
+}

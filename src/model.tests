@@ -77,6 +77,12 @@ pub fn at_least(past: Int, future: Int, rank: Int, times: Int) -> Ratio {
   Ratio { part, whole }
 }
 
+// The same, for a rank that may be 0 or the one below the last.
+pub fn at_least_for_height(past: Int, future: Int, rank: Int, times: Int) -> Ratio {
+  if rank == 0 or times > future { return ratio(0, 1) }
+  if rank > past { ratio(1, 1) } else { at_least(past, future, rank, times) }
+}
+
 // The number of pairs of years whose change has this sign.
 pub fn pairs(heights: [Int], sign: Int) -> Int {
   var count = 0
