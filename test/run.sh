@@ -51,6 +51,16 @@ expect_text 'meets the target is 400. Its risk is 4.76% (1/21).'
 "$PROGRAM" "$example" --years 9223372036854775807 > out
 expect_text 'The record needs 83,010,348,331,692,982,263 readings'
 
+# The numbers for these heights were worked out separately, from binomial coefficients.
+timeout 20 "$PROGRAM" "$example" --years 9223372036854775807 --height 4.50 > out
+expect_text 'plan for 587,259,394,897,677,892 exceedances'
+
+# Twenty heights over 1,000 years, on 100 readings, should take seconds at most.
+tail -n 100 long.csv > century.csv
+heights=$(awk 'BEGIN { for (i = 1; i <= 20; i++) print "--height=" 5 * i ".5" }')
+timeout 20 "$PROGRAM" century.csv --years 1000 --allow 500 $heights > out
+expect_text "plan for 572 exceedances in the next 1,000 years. It's known to meet the target for up to 874"
+
 if [ -w /dev/full ]; then
   code=0
   "$PROGRAM" "$example" > /dev/full 2> out || code=$?
