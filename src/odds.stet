@@ -100,6 +100,15 @@ fn of_no_exceedance(past: Integer, future: Count, rank: Rank) -> Chance {
   } else {
     below = past.sub_int(rank)
     for year in 0..future {
+      invariant orderings.is_share(
+        part.value(),
+        whole.value(),
+        orderings.total(n - rank, year),
+        n,
+        year,
+      )
+
+      proof orderings.share_with_another_year(part.value(), whole.value(), n - rank, n, year)
       part = part.mul(below.add_int(year + 1))
       whole = whole.mul(past.add_int(year + 1))
     }
@@ -114,9 +123,15 @@ fn of_no_exceedance(past: Integer, future: Count, rank: Rank) -> Chance {
 // That happens unless `rank` or more past years exceed the future one at rank `times`. Swapping the
 // past and the future in this way takes at most past + rank steps, however large the others are.
 pub fn of_at_least(past: Size, future: Integer, rank: Size, times: Count) -> Chance {
-  require rank <= past + 1, times >= 1
+  require rank <= past + 1, times >= 1, future.sign() >= 0
+  spec m = future.value()
+  claim is_share(result, orderings.at_least(past, m, rank, times), past, m)
 
+  proof orderings.no_more_exceedances_than_years(past, m, rank, max(times, m + 1))
   if future.compare(Integer.from_int(times)) < 0 { return Chance(0, 1) }
+
+  proof orderings.past_and_future_swap(past, m, rank, times)
+  proof orderings.total_is_symmetric(past, m)
   of_rank(future, past, times, rank).at_least.opposite()
 }
 

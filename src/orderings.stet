@@ -11,12 +11,16 @@ pub spec fn total(past: Int, future: Int) -> Int {
   if past <= 0 or future <= 0 { 1 } else { total(past - 1, future) + total(past, future - 1) }
 }
 
-// The number of orderings with `times` or more future years above the past year at `rank`.
+// The number of orderings with `times` or more future years above the past year at `rank`. No year
+// is above rank 0, and every year is above the rank below the last.
 pub spec fn at_least(past: Int, future: Int, rank: Int, times: Int) -> Int {
   decreases max(past + future, 0)
 
   if times <= 0 { return total(past, future) }
-  if rank <= 0 or past <= 0 or future <= 0 { return 0 }
+  if rank <= 0 or future <= 0 { return 0 }
+  if past <= 0 {
+    return if times <= future { 1 } else { 0 }
+  }
 
   at_least(past - 1, future, rank - 1, times) + at_least(past, future - 1, rank, times - 1)
 }
@@ -58,6 +62,26 @@ pub proof fn share_by_first_year(past: Int, future: Int) {
   if future > 0 { share_by_first_year(past, future - 1) }
 }
 
+// How the ratio of two totals changes when both get one more future year.
+pub proof fn share_with_another_year(part: Int, whole: Int, fewer: Int, past: Int, future: Int) {
+  require fewer >= 0, past >= 0, future >= 0
+  require is_share(part, whole, total(fewer, future), past, future)
+  claim is_share(
+    part * (fewer + future + 1),
+    whole * (past + future + 1),
+    total(fewer, future + 1),
+    past,
+    future + 1,
+  )
+
+  share_by_first_year(fewer, future + 1)
+  share_by_first_year(past, future + 1)
+  prove part * (fewer + future + 1) * total(past, future + 1) * (future + 1)
+    == part * total(past, future) * (fewer + future + 1) * (past + future + 1)
+  prove total(fewer, future + 1) * whole * (past + future + 1) * (future + 1)
+    == total(fewer, future) * whole * (fewer + future + 1) * (past + future + 1)
+}
+
 // The years above the reading and those below it can be ordered independently.
 pub proof fn exactly_is_a_product(past: Int, future: Int, rank: Int, times: Int) {
   require 1 <= rank <= past, 0 <= times <= future
@@ -88,13 +112,13 @@ pub proof fn lower_rank_is_exceeded_more(
   lower: Int,
   times: Int,
 ) {
-  require 0 <= higher <= lower <= past, future >= 0
+  require 0 <= higher <= lower <= past + 1, past >= 0, future >= 0
   claim at_least(past, future, higher, times) <= at_least(past, future, lower, times)
   decreases past + future
 
   // This settles rank 0, whose count is 0 unless `times` is.
   at_least_is_in_range(past, future, lower, times)
-  if higher > 0 and future > 0 {
+  if higher > 0 and past > 0 and future > 0 {
     lower_rank_is_exceeded_more(past - 1, future, higher - 1, lower - 1, times)
     lower_rank_is_exceeded_more(past, future - 1, higher, lower, times - 1)
   }
@@ -114,4 +138,32 @@ pub proof fn another_reading_lowers_the_share(past: Int, future: Int, rank: Int,
     another_reading_lowers_the_share(past, future - 1, rank, times - 1)
     lower_rank_is_exceeded_more(past, future, rank - 1, rank, times)
   }
+}
+
+pub proof fn total_is_symmetric(past: Int, future: Int) {
+  claim total(past, future) == total(future, past)
+}
+
+// Either the future year at rank `times` is above the past year at `rank`, or it's below it.
+pub proof fn past_and_future_swap(past: Int, future: Int, rank: Int, times: Int) {
+  require past >= 0, 0 <= rank <= past + 1, 0 <= times <= future, rank + times > 0
+  claim at_least(past, future, rank, times) + at_least(future, past, times, rank)
+    == total(past, future)
+  decreases past + future
+
+  total_is_symmetric(past, future)
+  if past > 0 and rank > 0 and times > 0 {
+    past_and_future_swap(past - 1, future, rank - 1, times)
+    past_and_future_swap(past, future - 1, rank, times - 1)
+  }
+}
+
+// Rank 0 is never exceeded, and the rank below the last is exceeded every year.
+pub proof fn ends_are_certain(past: Int, future: Int, times: Int) {
+  require past >= 0, 1 <= times <= future
+  claim at_least(past, future, 0, times) == 0
+  claim at_least(past, future, past + 1, times) == total(past, future)
+
+  past_and_future_swap(past, future, past + 1, times)
+  no_more_exceedances_than_years(future, past, times, past + 1)
 }

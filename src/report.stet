@@ -36,7 +36,17 @@ const untested_note = """
 
 pub fn write(record: Record, target: Target, heights: [Height], notation: Notation) -> Text {
   spec tested = trend.measure(record)
-  claim if heights.is_empty() { result == main_sections(record, target, tested, notation) }
+  spec usual = main_sections(record, target, tested, notation)
+  claim if heights.is_empty() {
+    result == usual
+  } else {
+    result == usual + "\n" + heights_section(heights, record, target, tested, notation)
+  }
+
+  // Advice is never given without a caution if the water has never once been lower than before.
+  claim if trend.pairs_with(record.readings, -1) == 0 {
+    usual.ends_with(trend_warning) or usual.ends_with(untested_note)
+  }
 
   measured = trend.measure(record)
   sections = main_sections(record, target, measured, notation)
@@ -60,11 +70,6 @@ fn main_sections(record: Record, target: Target, tested: Trend, notation: Notati
     } else {
       result.ends_with(untested_note)
     }
-  }
-
-  // Advice is never given without a caution if the water has never once been lower than before.
-  claim if tested == trend.measure(record) and trend.pairs_with(record.readings, -1) == 0 {
-    result.ends_with(trend_warning) or result.ends_with(untested_note)
   }
 
   sections = [
