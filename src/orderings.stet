@@ -158,6 +158,24 @@ pub proof fn past_and_future_swap(past: Int, future: Int, rank: Int, times: Int)
   }
 }
 
+// One more future year multiplies the total by (past + future + 1) / (future + 1), and this count
+// by no less than that.
+pub proof fn another_year_raises_the_share(past: Int, future: Int, rank: Int, times: Int) {
+  require past >= 0, future >= 0, 0 <= rank <= past + 1, times >= 1
+  claim at_least(past, future + 1, rank, times) * (future + 1)
+    >= at_least(past, future, rank, times) * (past + future + 1)
+
+  if times > future {
+    no_more_exceedances_than_years(past, future, rank, times)
+    at_least_is_in_range(past, future + 1, rank, times)
+  } else {
+    past_and_future_swap(past, future, rank, times)
+    past_and_future_swap(past, future + 1, rank, times)
+    another_reading_lowers_the_share(future, past, times, rank)
+    share_by_first_year(past, future + 1)
+  }
+}
+
 // Rank 0 is never exceeded, and the rank below the last is exceeded every year.
 pub proof fn ends_are_certain(past: Int, future: Int, times: Int) {
   require past >= 0, 1 <= times <= future
