@@ -48,6 +48,9 @@ fn Options.target(self) -> Target {
 }
 
 fn Options.heights(self) -> List<Height> {
+  claim succeeds == (heights.parse(@height) is not none)
+  claim if succeeds { heights.parse(@height) == result }
+
   heights.parse(@height)
     else fail cli.invalid("highwater", "--height has to be a number, such as 3.42")
 }
@@ -81,6 +84,9 @@ fn main() -> u8 {
         }
       }
   }
+
+  // A wrong height is refused before the record is opened.
+  claim before io.reader_or_stdin(_) { Options.heights returned _ }
 
   // The exit code says whether the output was written.
   claim (result == 0) == (io.write_stdout returned _)

@@ -60,7 +60,7 @@ spec fn puts_year_second(rows: [Row]) -> Bool {
   entries_of(rows).size < rows.size and rows[0].reading.bytes.lower_ascii() == "year"
 }
 
-spec fn number_in(cell: Str) -> decimal.Unbounded? {
+pub spec fn number_in(cell: Str) -> decimal.Unbounded? {
   written = try decimal.split(cell)
   if -(1 << 56) < written.exponent < 1 << 56 { decimal.Unbounded.read(cell) } else { none }
 }
