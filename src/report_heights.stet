@@ -1,6 +1,9 @@
 // The report's section on the client's own heights.
 part of report
 
+const height_warning = " WARNING: The record shows a rising trend, so the real risk may be higher."
+const height_note = " Note: The record couldn't be tested for a rising trend."
+
 fn heights_section(
   heights: [Height],
   record: Record,
@@ -8,14 +11,24 @@ fn heights_section(
   tested: Trend,
   notation: Notation,
 ) -> Text {
-  "HEIGHTS\nHow often each height will be exceeded, as closely as ranks can tell.\n\n"
+  claim result.contains(aligned(height_rows(heights, record, target, notation)))
+  claim every height in heights {
+    result.contains(paragraph(answer(height, record, target, tested)))
+  }
+
+  var text = "HEIGHTS\nHow often each height will be exceeded, as closely as ranks can tell.\n\n"
     + aligned(height_rows(heights, record, target, notation))
-    + "\n"
-    + heights.map(height => paragraph(answer(height, record, target, tested))).join("\n")
+  for height in heights {
+    text.add("\n" + paragraph(answer(height, record, target, tested)))
+  }
+
+  text
 }
 
 // The numbers of exceedances that have an "or more" column in the table of odds.
 fn or_more_columns(target: Target) -> List<Count> {
+  claim every times: Count { result.has(times) == columns(target).has(:at_least(times)) }
+
   columns(target).filter_map(event => if event is :at_least(times) { times } else { none })
 }
 
@@ -26,6 +39,14 @@ fn height_rows(
   target: Target,
   notation: Notation,
 ) -> List<List<Text>> {
+  spec counts = or_more_columns(target)
+  claim result.size == 1 + heights.size
+  claim result[0].size == 1 + counts.size
+  claim every i, times in counts { result[0][1 + i] == heading(:at_least(times)) }
+  claim every i, height in heights {
+    result[1 + i] == height_row(height, record, target, notation)
+  }
+
   var rows: List<List<Text>> = [["Height"]]
   for times in or_more_columns(target) { rows[0].push(heading(:at_least(times))) }
   for height in heights { rows.push(height_row(height, record, target, notation)) }
@@ -33,6 +54,12 @@ fn height_rows(
 }
 
 fn height_row(height: Height, record: Record, target: Target, notation: Notation) -> List<Text> {
+  spec counts = or_more_columns(target)
+  claim result.size == 1 + counts.size and result[0] == height.written
+  claim every i, times in counts {
+    result[1 + i] == cell(height.ranks(record.readings).bounds(target.years, times), notation)
+  }
+
   possible = height.ranks(record.readings)
   var row: List<Text> = [height.written]
   for times in or_more_columns(target) {
@@ -44,6 +71,30 @@ fn height_row(height: Height, record: Record, target: Target, notation: Notation
 
 // A client may be sent this alone, so it has its own caution.
 fn answer(height: Height, record: Record, target: Target, tested: Trend) -> Text {
+  claim result
+    == height_finding(height, record, target)
+      + if tested.p_value.is_within(5, 100) {
+        height_warning
+      } else if tested.least_p_value.is_within(5, 100) {
+        ""
+      } else {
+        height_note
+      }
+
+  height_finding(height, record, target) + match tested.verdict(significance) {
+    :rising => height_warning
+    :cannot_tell => height_note
+    :no_rise_found => ""
+  }
+}
+
+fn height_finding(height: Height, record: Record, target: Target) -> Text {
+  spec own = height.ranks(record.readings)
+  claim result.starts_with(history_sentence(height, record))
+  claim result.ends_with(
+    " {risk_sentence(own, target)} {plan_sentence(own, target)} {period_sentence(own, target)}"
+  )
+
   possible = height.ranks(record.readings)
   var text = history_sentence(height, record)
   if possible.first == 0 {
@@ -53,11 +104,7 @@ fn answer(height: Height, record: Record, target: Target, tested: Trend) -> Text
   text.add(" {risk_sentence(possible, target)}")
   text.add(" {plan_sentence(possible, target)}")
   text.add(" {period_sentence(possible, target)}")
-  match tested.verdict(significance) {
-    :rising => text + " WARNING: The record shows a rising trend, so the real risk may be higher."
-    :cannot_tell => text + " Note: The record couldn't be tested for a rising trend."
-    :no_rise_found => text
-  }
+  text
 }
 
 fn history_sentence(height: Height, record: Record) -> Text {
@@ -67,6 +114,20 @@ fn history_sentence(height: Height, record: Record) -> Text {
 }
 
 fn risk_sentence(possible: Ranks, target: Target) -> Text {
+  spec risk = possible.bounds(target.years, target.allowed + 1)
+  claim result.starts_with("Its risk is {risk.percent()} ({risk.fractions()}), so ")
+  claim result.ends_with(
+    if every rank in possible.first..=possible.last { target.is_met(possible.past, rank) } {
+      "it MEETS the target."
+    } else if every rank in possible.first..=possible.last {
+      not target.is_met(possible.past, rank)
+    } {
+      "it MISSES the target."
+    } else {
+      "the record CAN'T TELL whether it meets the target."
+    }
+  )
+
   verdict = match possible.verdict(target) {
     :meets => "it MEETS the target"
     :misses => "it MISSES the target"
@@ -77,12 +138,22 @@ fn risk_sentence(possible: Ranks, target: Target) -> Text {
 }
 
 fn plan_sentence(possible: Ranks, target: Target) -> Text {
+  spec at_worst = target.exceedances_to_plan_for(possible.past, possible.last)
+  claim result.contains("plan for {at_worst.with_noun("exceedance")} in ")
+
   planned = target.exceedances_to_plan_for(possible.past, possible.last)
   "At a {target.risk.percent()} risk, plan for {planned.with_noun("exceedance")} in "
     + "{next_years(target.years)}."
 }
 
 fn period_sentence(possible: Ranks, target: Target) -> Text {
+  claim match target.longest_period(possible.past, possible.last) {
+    some(years) => result.starts_with(
+      "It's known to meet the target for up to {years.decimal().with_commas()} year"
+    )
+    none => result.starts_with("It isn't known")
+  }
+
   period = target.longest_period(possible.past, possible.last)
     else return "It isn't known to meet the target for any period."
   noun = if period.to_int() == 1 { "year" } else { "years" }
