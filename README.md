@@ -8,6 +8,7 @@ future years are equally likely, and fits no curve. Its report has:
 - an exact test for a rising trend (one-sided Mann-Kendall, at 5%)
 - the lowest recorded level that meets a risk target, or else the length of record needed, with a
   warning if the trend test fails
+- the odds of any heights that you give, such as a client's wall, with a paragraph on each
 
 ## Running it
 
@@ -32,6 +33,7 @@ It can meet an easier target, with 4.13 for the first of these and 4.28 for the 
 | `--years N` | how many years to look ahead | 20 |
 | `--risk CHANCE` | the largest acceptable risk over all those years, such as `2.5%` or `1/40` | 10% |
 | `--allow N` | how many exceedances in those years are acceptable | 0 |
+| `--height H` | a height of your own to give the odds for, such as `3.42` (can be repeated) | |
 | `--exact` | show the odds as exact fractions | |
 | `--missing MARK` | a reading that marks a missing year, such as `-999` (can be repeated) | |
 
@@ -71,6 +73,33 @@ The trend test is exact at any length, which is slow for a very long record: 200
 under a second, 500 a few seconds, and 1,000 a minute or more and up to 600 MB. The time also grows
 with the square of `--allow`: 1,000 takes a moment, and 10,000 several seconds.
 
+## Your own heights
+
+    ./highwater examples/harbour.csv --height 4.00 --height 4.50
+
+This adds a table of each height's odds to the report, and then a paragraph on each for the client:
+
+    4.00 was exceeded by 2 readings (2007 to 2008). Its risk is 59.93-75.06% (178/297 to
+    358/477), so it MISSES the target. At a 10.00% risk, plan for 4 exceedances in the next
+    20 years. It's known to meet the target for up to 1 year.
+
+A height is written as a reading's number is, in the record's unit. Heights are compared with the
+readings as written, with no allowance for rounding, so 4.281 is above a reading of 4.28.
+
+- **Its odds.** A height that equals a recorded level has that level's ranks, with any tie. Any
+  other, with A readings above it, has odds between those of rank A and rank A + 1. Rank 0 is never
+  exceeded, and the rank below the last is exceeded every year. So all heights above the record get
+  the same odds, however high they are.
+- **The verdict.** It MEETS the target if its greatest risk is at most `--risk`, and MISSES it if
+  its least is above that. Otherwise the record CAN'T TELL.
+- **The number to plan for** is the least for which the greatest chance of more exceedances than
+  that is at most `--risk`.
+- **The period** is the longest for which the verdict would be MEETS, with the same `--risk` and
+  `--allow`. Only periods longer than `--allow` count.
+
+On 100 readings, twenty heights take under a second at any `--years`. Finding the period is slow if
+`--risk` is 99.99...% with thousands of nines, and more so with `--allow`.
+
 ## What's proved, and what's tested
 
 The proofs cover every calculation that finishes. They don't rule out a panic, or say how long one
@@ -100,6 +129,19 @@ Proved, of the calculations, which depend only on the readings' heights and thei
 - The record is found too short only if no reading is sure to meet the target, and the length
   that's worked out is the shortest that would do.
 
+Proved, of your own heights:
+
+- They're accepted just if all are numbers, and that's settled before the record is opened. They
+  keep their order, and equal ones are kept once, as first spelled.
+- Each has the ranks given above, and its bounds are the least and the greatest odds among them.
+- All heights above the record have the same ranks, which are all that the odds are worked out from.
+  Raising a height never gives it worse ones.
+- A height MEETS the target just if it does at every rank that it could have, and MISSES it just if
+  it does at none.
+- At its worst rank, the number to plan for is the least that keeps within the risk, and the period
+  is the longest that meets the target. No period is found only if none would do.
+- The years that are found to have exceeded it are just those with a higher reading.
+
 Proved, of the report:
 
 - The table has a row for each level, and each cell is made from the bounds for its own level and
@@ -108,9 +150,14 @@ Proved, of the report:
   100% only for a certain one. A range is rounded outward.
 - The recommendation names the level that was chosen and its risk, or else says that the record is
   too short, and gives the lengths that were worked out.
-- If the p-value is 5% or less, the report ends with the warning. If even a steady rise couldn't
-  bring it that low, it ends by saying that the record couldn't be tested. Otherwise it ends with
-  the recommendation. A record that never falls always gets one of those two cautions.
+- If the p-value is 5% or less, the recommendation is followed by the warning. If even a steady rise
+  couldn't bring it that low, it's followed by a note that the record couldn't be tested. Otherwise
+  it has no caution. A record that never falls always gets one of those two.
+- The report ends there, unless heights are given. Then it's the same up to there, and their section
+  follows.
+- Each height has a row, whose cells are made from its own bounds, and a paragraph that gives its
+  risk, its verdict, the number to plan for and the period. That paragraph ends with a warning or a
+  note in just the cases that the recommendation does.
 - A target is accepted just if `--allow` is less than `--years`, and `--risk` was read as a chance
   above 0% and below 100%.
 - The command prints the report for the bytes and the options that it read, or else the help that
@@ -121,7 +168,9 @@ Only tested:
 - The last steps from those results to the page: reducing a fraction, aligning the table and
   wrapping paragraphs.
 - The rest of the wording, which includes the table's headings and ranks, the sections on the record
-  and the trend test, the line that gives the target, and the words of the two cautions.
+  and the trend test, the line that gives the target, and the words of the cautions.
+- The order of the heights' paragraphs, how each lists the years that exceeded it, and its sentence
+  on being higher than the record.
 - That the section on the record names the marks that were found to match no year, and their order.
 - Reading the command line and `--risk`, opening the file, the messages for errors, and exit codes 1
   and 2.
@@ -129,8 +178,9 @@ Only tested:
   numbers.
 
 The tests compare the printed table, trend test and recommendation with a separate
-[model](src/model.tests), on records of 35 to 45 readings with ties and missing years. They also
-damage each byte of two sample records in every way.
+[model](src/model.tests), on records of 35 to 45 readings with ties and missing years, and the
+heights' section on records of up to 12. They also damage each byte of two sample records in every
+way.
 
 Checked at run time: that each chance is between 0 and 1, and that Int arithmetic doesn't overflow.
 
