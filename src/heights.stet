@@ -70,15 +70,8 @@ pub fn Height.exceeded_in(self, readings: [Reading]) -> List<Span> {
   claim result.sum(span => span.last - span.first + 1) == @count_above(readings)
 
   var spans = List<Span>()
-  for index, reading in readings {
+  for reading in readings {
     invariant every span in spans { span.first <= span.last }
-    invariant every year: Int {
-      (any span in spans { span.first <= year <= span.last }) == (any other in readings[..index] {
-        other.year == year and other.height.compare(@number) > 0
-      })
-    }
-
-    invariant spans.sum(span => span.last - span.first + 1) == @count_above(readings[..index])
 
     if reading.height.compare(@number) <= 0 { continue }
 

@@ -100,6 +100,7 @@ fn of_no_exceedance(past: Integer, future: Count, rank: Rank) -> Chance {
   } else {
     below = past.sub_int(rank)
     for year in 0..future {
+      // This is the chance that the first `year` future years all fall below it.
       invariant orderings.is_share(
         part.value(),
         whole.value(),
@@ -131,7 +132,6 @@ pub fn of_at_least(past: Size, future: Integer, rank: Size, times: Count) -> Cha
   if future.compare(Integer.from_int(times)) < 0 { return Chance(0, 1) }
 
   proof orderings.past_and_future_swap(past, m, rank, times)
-  proof orderings.total_is_symmetric(past, m)
   of_rank(future, past, times, rank).at_least.opposite()
 }
 

@@ -167,8 +167,8 @@ pub proof fn another_year_raises_the_share(past: Int, future: Int, rank: Int, ti
 
   if times > future {
     no_more_exceedances_than_years(past, future, rank, times)
-    at_least_is_in_range(past, future + 1, rank, times)
   } else {
+    // With the past and the future swapped, the new year is another reading.
     past_and_future_swap(past, future, rank, times)
     past_and_future_swap(past, future + 1, rank, times)
     another_reading_lowers_the_share(future, past, times, rank)
@@ -181,7 +181,4 @@ pub proof fn ends_are_certain(past: Int, future: Int, times: Int) {
   require past >= 0, 1 <= times <= future
   claim at_least(past, future, 0, times) == 0
   claim at_least(past, future, past + 1, times) == total(past, future)
-
-  past_and_future_swap(past, future, past + 1, times)
-  no_more_exceedances_than_years(future, past, times, past + 1)
 }

@@ -87,6 +87,7 @@ pub fn Target.exceedances_to_plan_for(self, past: Size, rank: Size) -> Count {
   var least: Count = 0, enough = @years
   proof orderings.no_more_exceedances_than_years(past, @years, rank, @years + 1)
   while least < enough {
+    // The answer is in `least..=enough`.
     invariant least <= enough <= @years and @is_met_with(past, rank, @years, enough)
     invariant least == 0 or not @is_met_with(past, rank, @years, least - 1)
 
@@ -131,6 +132,8 @@ pub fn Target.longest_period(self, past: Size, rank: Rank) -> Integer? {
 
   while met.add_int(1).compare(too_long) < 0 {
     invariant @allowed < met.value() < too_long.value()
+
+    // The answer is in `met..too_long`.
     invariant @is_met_with(past, rank, met.value(), @allowed)
     invariant not @is_met_with(past, rank, too_long.value(), @allowed)
 
@@ -168,6 +171,7 @@ pub proof fn Target.longest_is_the_limit(self, past: Int, rank: Int, longest: In
   if years <= longest {
     @shorter_period_is_safer(past, rank, years, longest)
   } else {
+    // If this period met the target, so would the first one that's too long.
     @shorter_period_is_safer(past, rank, longest + 1, years)
   }
 }
@@ -191,6 +195,7 @@ proof fn Target.allowing_more_is_safer(self, past: Int, rank: Int, fewer: Int, m
   require past >= 0, 0 <= rank <= past + 1, 0 <= fewer <= more < @years
   claim if @is_met_with(past, rank, @years, fewer) { @is_met_with(past, rank, @years, more) }
 
+  // With the past and the future swapped, more exceedances are a lower rank.
   orderings.past_and_future_swap(past, @years, rank, fewer + 1)
   orderings.past_and_future_swap(past, @years, rank, more + 1)
   orderings.lower_rank_is_exceeded_more(@years, past, fewer + 1, more + 1, rank)
