@@ -1,7 +1,10 @@
 # Notes
 
 ## Open questions about the spec
-None.
+- Should `--brief` keep the trend warning? Its ticket shows none, but doesn't set aside rules 7 and
+  12. So when the trend test fails, every brief line ends with a warning.
+- Should `--brief` name a `--missing` mark that matches no year? Rule 9 speaks of the report, but a
+  mistyped mark spoils a brief answer just as much. So such marks are named on its first line.
 
 ## Rules that must always hold
 1. The odds are exact: each is the share of all orderings of past and future years in which it happens.
@@ -17,6 +20,9 @@ None.
 10. A height MEETS or MISSES my target only if it does so at every rank that it could have.
 11. All heights above my highest reading get the same odds, however high they are.
 12. When the trend test fails, every height's paragraph warns me.
+13. A brief answer gives the same level, risks, lengths and verdicts as the report does for the same
+    record and options.
+14. Each brief answer takes one line, however long it is.
 
 ## Other rules
 The owner has settled these:
@@ -33,6 +39,8 @@ The owner has settled these:
   Its risk is written as in the recommendation, without the words on ties.
 - Only the paragraph of a height above the highest reading says that it's higher than the record.
 - If the record couldn't be tested for a trend, every height's paragraph says so.
+- `--brief` gives the heights in the report's order and spelling, and writes each risk as a cell of
+  the ODDS table is written.
 
 The rest are the program's own choices:
 - Tied readings are taken to be rounded. The odds are about the true heights, which never tie, so a
@@ -44,7 +52,7 @@ The rest are the program's own choices:
 - The length of record needed counts readings, and not calendar years. It's for the highest reading
   of that longer record, which may be above today's.
 - If even a steady rise couldn't fail the trend test, as with three readings, the recommendation
-  says that its assumption couldn't be tested.
+  says that its assumption couldn't be tested. A brief answer has no such note, on any line.
 - A single chance is rounded to the nearest 0.01%, and bounds are rounded outward. Only an
   impossible event is shown as 0%, and only a certain one as 100%. A p-value that's above 5% but
   rounds to it is shown as "just over 5.00%".
@@ -60,3 +68,4 @@ The rest are the program's own choices:
   empty reading, but not a year that has no line.
 - A `--height` has the same padding as a mark, and is shown without it. The double quotes that a
   cell may have aren't part of a number, so a height can't have them.
+- A brief answer names its unmatched marks after any warning, in the report's words and order.
