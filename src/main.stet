@@ -20,6 +20,7 @@ data Options {
   allow: Count = 0,     // how many exceedances in those years are acceptable
   height: List<Text>,   // a height of your own to give the odds for, such as 3.42
   exact: Bool,          // show the odds as exact fractions
+  brief: Bool,          // print each answer on one line, in place of the report
   missing: List<Text>,  // a reading that marks a missing year, such as -999
 }
 
@@ -121,5 +122,11 @@ fn main() -> u8 {
   }
 
   notation: report.Notation = if options.exact { :fraction } else { :percent }
-  print(report.write(history, goal, own_heights, notation), "report")
+  text = if options.brief {
+    report.write_brief(history, goal, notation)
+  } else {
+    report.write(history, goal, own_heights, notation)
+  }
+
+  print(text, "report")
 }

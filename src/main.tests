@@ -173,6 +173,7 @@ test "--help prints the help" with scenarios {
     expect run.exit_code == 0 and run.stderr == ""
     expect run.stdout.starts_with("usage: highwater [options] FILE\nGives the exact odds ")
     expect run.stdout.contains("\n  --height H      a height of your own to give the odds for, ")
+    expect run.stdout.contains("\n  --brief         print each answer on one line, ")
     expect run.stdout.ends_with(" such as -999 (can be repeated)\n  -h, --help\n")
   })
 }
@@ -419,6 +420,54 @@ test "missing years change nothing but the account of the record" with scenarios
     gappy = run_command("- --missing 99", input: "1,2\n2,\n3,5\n7,5\n8,99\n9,6\n50,8\n51,NA").stdout
     expect full.contains("\nODDS\n")
     expect full.cut_text("\nODDS\n").1 == gappy.cut_text("\nODDS\n").1
+  })
+}
+
+const harbour: [u8] = embed "../examples/harbour.csv"
+
+fn check_brief(input: [u8], options: Str, lines: Str) {
+  with_tool(() => {
+    expect run_command("- --brief {options}", input) == CommandResult { stdout: "{lines}\n" }
+  })
+}
+
+test "a brief answer gives the lowest level that meets the target" with scenarios {
+  check_brief(
+    harbour,
+    "--years 5 --risk 30%",
+    "Lowest level that meets the target: 4.13, risk 23.72%.",
+  )
+  check_brief(
+    "year,level\n1990,3450\n1991,3612\n1992,-999\n1993,3388\n1994,3905\n1995,NA\n1996,3301\n"
+      + "1997,3575\n1998,3420\n1999,3499\n2000,3350\n",
+    "--years 1 --risk 20% --missing -999",
+    "Lowest level that meets the target: 3612, risk 20.00%.",
+  )
+}
+
+test "a brief answer gives the length that a short record needs" with scenarios {
+  check_brief(harbour, "", "TOO SHORT: 35 readings, needs 180.")
+  check_brief("1990,3.4", "--risk 1%", "TOO SHORT: 1 reading, needs 1,980.")
+  check_brief(
+    "1,3\n2,9\n3,9\n4,7\n",
+    "--years 1 --risk 1/5",
+    "TOO SHORT: 4 readings, needs 9, or 4 with no tie for the highest.",
+  )
+}
+
+test "--brief changes no error" with scenarios {
+  (arguments, input, exit_code, message) = each(
+    ("-", "year,level\n1990,3450\n1991,3612\n1992,-999\n1993,33B8\n1994,3905\n", 1, "line 5"),
+    ("-", "level,year\n3450,1990\n", 1, "the year has to come first"),
+    ("-", "", 1, "no readings"),
+    ("x", "", 2, "no such file"),
+    ("pier.csv --allow 20", "", 2, "--allow"),
+    ("pier.csv --height 4,10", "", 2, "--height"),
+  )
+  with_tool(() => {
+    run = run_command("{arguments} --brief", input)
+    expect run.exit_code == exit_code and run.stdout == "" and run.stderr.contains(message)
+    expect run == run_command(arguments, input)
   })
 }
 

@@ -1,5 +1,5 @@
 // Puts the results into words.
-part report_heights
+part report_brief, report_heights
 
 import big { Integer }
 import system

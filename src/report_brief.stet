@@ -1,0 +1,22 @@
+// The brief answer, which takes the report's place. Its lines are never wrapped.
+part of report
+
+pub fn write_brief(record: Record, target: Target, notation: Notation) -> Text {
+  brief_finding(record, target, notation) + "\n"
+}
+
+fn brief_finding(record: Record, target: Target, notation: Notation) -> Text {
+  match advice.recommend(record.readings, target) {
+    :use_level(level) => "Lowest level that meets the target: {level.reading.written}, "
+      + "risk {cell(bounds_at(level, target.breach(), record, target), notation)}."
+    :too_short(shortfall) =>
+      "TOO SHORT: {record.readings.size.with_noun("reading")}, needs {brief_lengths(shortfall)}."
+  }
+}
+
+fn brief_lengths(shortfall: Shortfall) -> Text {
+  needed = shortfall.needed.decimal().with_commas()
+  if not shortfall.highest.is_tied() { return needed }
+
+  "{shortfall.needed_if_tied.decimal().with_commas()}, or {needed} with no tie for the highest"
+}
