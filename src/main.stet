@@ -123,7 +123,7 @@ fn main() -> u8 {
 
   notation: report.Notation = if options.exact { :fraction } else { :percent }
   text = if options.brief {
-    report.write_brief(history, goal, notation)
+    report.write_brief(history, goal, own_heights, notation)
   } else {
     report.write(history, goal, own_heights, notation)
   }

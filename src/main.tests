@@ -455,6 +455,56 @@ test "a brief answer gives the length that a short record needs" with scenarios 
   )
 }
 
+test "each height gets a brief line, in the report's order and spelling" with scenarios {
+  check_brief(
+    harbour,
+    "--allow 2 --height 4.50 --height 4.2 --height ' 4.00' --height 4.5 --height 4.28",
+    """
+      Lowest level that meets the target: 4.28, risk 4.35%.
+      Height 4.50: MEETS, risk 0.00-4.35%.
+      Height 4.2: CAN'T TELL, risk 4.34-13.12%.
+      Height 4.00: MISSES, risk 13.11-24.82%.
+      Height 4.28: MEETS, risk 4.35%.
+      """,
+  )
+}
+
+test "a brief answer gives both lengths for a tied highest level, and its range" with scenarios {
+  check_brief(
+    "year,level\n2001,3.9\n2002,3.2\n2003,3.5\n2004,3.1\n2005,3.90\n2006,3.4\n2007,3.3\n"
+      + "2008,3.7\n2009,3.0\n2010,3.6\n2011,3.25\n2012,3.45\n",
+    "--risk 1% --height 3.90",
+    """
+      TOO SHORT: 12 readings, needs 3,971, or 1,980 with no tie for the highest.
+      Height 3.90: MISSES, risk 62.50-86.70%.
+      """,
+  )
+}
+
+test "--exact and ties reach a brief answer" with scenarios {
+  check_brief(
+    "year,level\n2010,3.40\n2011,3.1\n2012,3.9\n2013,3.4\n2014,3.2\n2015,3.0\n2016,3.4\n"
+      + "2017,2.9\n2018,3.3\n",
+    "--years 1 --risk 2/5 --exact --height 4 --height 3.35",
+    """
+      Lowest level that meets the target: 3.40, risk 1/5 to 2/5.
+      Height 4: MEETS, risk 0 to 1/10.
+      Height 3.35: CAN'T TELL, risk 2/5 to 1/2.
+      """,
+  )
+}
+
+test "a brief line is never wrapped" with scenarios {
+  whole = "641324061051775044689020"
+  check_brief(
+    harbour,
+    "--exact --years 100 --allow 30 --risk 50% --height 3.55",
+    "Lowest level that meets the target: 3.57, risk 310027829495745434230307/{whole}.\n"
+      + "Height 3.55: MISSES, risk 389156463856331994761907/{whole} to "
+      + "460627488440087597822707/{whole}.",
+  )
+}
+
 test "--brief changes no error" with scenarios {
   (arguments, input, exit_code, message) = each(
     ("-", "year,level\n1990,3450\n1991,3612\n1992,-999\n1993,33B8\n1994,3905\n", 1, "line 5"),

@@ -1,8 +1,10 @@
 // The brief answer, which takes the report's place. Its lines are never wrapped.
 part of report
 
-pub fn write_brief(record: Record, target: Target, notation: Notation) -> Text {
-  brief_finding(record, target, notation) + "\n"
+pub fn write_brief(record: Record, target: Target, heights: [Height], notation: Notation) -> Text {
+  var lines: List<Text> = [brief_finding(record, target, notation)]
+  for height in heights { lines.push(brief_height(height, record, target, notation)) }
+  lines.join("\n") + "\n"
 }
 
 fn brief_finding(record: Record, target: Target, notation: Notation) -> Text {
@@ -19,4 +21,16 @@ fn brief_lengths(shortfall: Shortfall) -> Text {
   if not shortfall.highest.is_tied() { return needed }
 
   "{shortfall.needed_if_tied.decimal().with_commas()}, or {needed} with no tie for the highest"
+}
+
+fn brief_height(height: Height, record: Record, target: Target, notation: Notation) -> Text {
+  possible = height.ranks(record.readings)
+  verdict = match possible.verdict(target) {
+    :meets => "MEETS"
+    :misses => "MISSES"
+    :cannot_tell => "CAN'T TELL"
+  }
+
+  risk = cell(possible.bounds(target.years, target.allowed + 1), notation)
+  "Height {height.written}: {verdict}, risk {risk}."
 }
