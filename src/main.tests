@@ -505,6 +505,38 @@ test "a brief line is never wrapped" with scenarios {
   )
 }
 
+const brief_warning =
+  " WARNING: The record shows a rising trend, so the assumption behind this answer is in doubt."
+
+test "every brief line warns, just when the trend test fails" with scenarios {
+  (options, answer) = each(
+    ("--risk 1/4", "Lowest level that meets the target: 5, risk 16.67%."),
+    ("--risk 1/5 --exact", "Lowest level that meets the target: 5, risk 1/6."),
+    ("--risk 1/7", "TOO SHORT: 5 readings, needs 6."),
+  )
+  with_tool(() => {
+    arguments = "- --brief --years 1 {options} --height 9 --height 0"
+    steady =
+      run_command(arguments, "1,2\n2,1\n3,3\n4,5\n5,4\n").stdout.lines().map(line => "{line}")
+    expect steady.size == 3 and steady[0] == answer
+    expect not steady.any(line => line.contains("WARNING"))
+
+    warning = " WARNING: The record shows a rising trend, so the real risk may be higher."
+    expect run_command(arguments, "1,1\n2,2\n3,3\n4,5\n5,4\n") == CommandResult {
+      stdout: "{answer}{brief_warning}\n{steady[1]}{warning}\n{steady[2]}{warning}\n",
+    }
+  })
+}
+
+test "a brief answer warns at a p-value of 5%, and not just over it" with scenarios {
+  (heights, is_rising) = each(("111222", true), ("4112313234424", false))
+  var input = ""
+  for year, height in heights.char_list() { input.add("{year},{height}\n") }
+  with_tool(() => {
+    expect run_command("- --brief", input).stdout.ends_with("{brief_warning}\n") == is_rising
+  })
+}
+
 test "--brief changes no error" with scenarios {
   (arguments, input, exit_code, message) = each(
     ("-", "year,level\n1990,3450\n1991,3612\n1992,-999\n1993,33B8\n1994,3905\n", 1, "line 5"),

@@ -1,10 +1,20 @@
 // The brief answer, which takes the report's place. Its lines are never wrapped.
 part of report
 
+const brief_warning =
+  " WARNING: The record shows a rising trend, so the assumption behind this answer is in doubt."
+
+// Any line may be copied out alone, so each has its own warning.
 pub fn write_brief(record: Record, target: Target, heights: [Height], notation: Notation) -> Text {
-  var lines: List<Text> = [brief_finding(record, target, notation)]
-  for height in heights { lines.push(brief_height(height, record, target, notation)) }
-  lines.join("\n") + "\n"
+  is_rising = trend.measure(record).verdict(significance) == :rising
+  var text = brief_finding(record, target, notation)
+  if is_rising { text.add(brief_warning) }
+  for height in heights {
+    text.add("\n" + brief_height(height, record, target, notation))
+    if is_rising { text.add(height_warning) }
+  }
+
+  text + "\n"
 }
 
 fn brief_finding(record: Record, target: Target, notation: Notation) -> Text {
