@@ -537,6 +537,29 @@ test "a brief answer warns at a p-value of 5%, and not just over it" with scenar
   })
 }
 
+test "a brief answer names a mistyped mark, on its first line" with scenarios {
+  check_brief(
+    "1990,3.4\n1991,9999\n1992,3.1\n1993,3.6\n1994,-999\n",
+    "--years 1 --risk 20% --missing 999 --missing -999 --height 4",
+    """
+      Lowest level that meets the target: 9999, risk 20.00%. No year has the --missing mark "999".
+      Height 4: CAN'T TELL, risk 20.00-40.00%.
+      """,
+  )
+}
+
+test "no line break in an option can split a brief line" with scenarios {
+  check_brief(
+    "1,1\n2,2\n3,3\n4,4\n",
+    shlex.join(["--missing", "a\nb\r\u{2028}c", "--missing", "NA", "--height", "\n4\r\n"]),
+    "TOO SHORT: 4 readings, needs 180.{brief_warning} "
+      + `No year has the --missing mark "a\x0ab\x0d\xe2\x80\xa8c". `
+      + `No year has the --missing mark "NA".`
+      + "\nHeight 4: MISSES, risk 83.33%. WARNING: The record shows a rising trend, so the real "
+      + "risk may be higher.",
+  )
+}
+
 test "--brief changes no error" with scenarios {
   (arguments, input, exit_code, message) = each(
     ("-", "year,level\n1990,3450\n1991,3612\n1992,-999\n1993,33B8\n1994,3905\n", 1, "line 5"),

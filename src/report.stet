@@ -133,12 +133,18 @@ fn record_section(record: Record) -> Text {
     text.add(" Left out: {count_and_years(gaps, "missing year")}.")
   }
 
+  "RECORD\n" + paragraph(text + mark_sentences(record))
+}
+
+// A sentence for each mark that matches no year, with a space before it.
+fn mark_sentences(record: Record) -> Text {
+  var text = ""
   for mark in record.unmatched_marks {
     // This escapes any line break or other control character in the mark.
     text.add(system.unquoted_line(" No year has the --missing mark \"{mark}\".").unquoted())
   }
 
-  "RECORD\n" + paragraph(text)
+  text
 }
 
 // The event that the target limits always has a column.

@@ -9,6 +9,7 @@ pub fn write_brief(record: Record, target: Target, heights: [Height], notation: 
   is_rising = trend.measure(record).verdict(significance) == :rising
   var text = brief_finding(record, target, notation)
   if is_rising { text.add(brief_warning) }
+  text.add(mark_sentences(record))
   for height in heights {
     text.add("\n" + brief_height(height, record, target, notation))
     if is_rising { text.add(height_warning) }
