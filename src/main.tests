@@ -640,10 +640,14 @@ fn Question.risk(self, height: Int) -> Text {
   }
 }
 
-fn Question.length(self, rank: Int) -> Text {
+fn Question.needed(self, rank: Int) -> Int {
   var needed = rank
   while @is_too_risky(model.at_least(needed, @years, rank, @allowed + 1)) { needed += 1 }
+  needed
+}
 
+fn Question.length(self, rank: Int) -> Text {
+  needed = @needed(rank)
   more = needed - @heights.size
   remark = if more > 0 { "{more.with_commas()} more than it has" } else { "which it has" }
   "{needed.with_noun("reading")}, {remark}"
@@ -670,15 +674,29 @@ fn Question.recommendation(self) -> Text {
     + "With no tie for the highest, it needs {@length(1)}."
 }
 
-// Runs the command, and compares the numbers that it prints with the model's.
+fn Question.brief_answer(self) -> Text {
+  for height in @heights.sorted() {
+    risks = @chances(height, @allowed + 1, true)
+    if not risks.any(risk => @is_too_risky(risk)) {
+      return "Lowest level that meets the target: {height}, risk {model.show(risks, @is_exact)}."
+    }
+  }
+
+  tied = @heights.count(height => height == @heights.max())
+  start = "TOO SHORT: {@heights.size.with_noun("reading")}, needs {@needed(tied).with_commas()}"
+  if tied == 1 { return "{start}." }
+
+  "{start}, or {@needed(1).with_commas()} with no tie for the highest."
+}
+
+// Runs the command with and without --brief, and compares the numbers with the model's.
 fn check_report(question: Question, seed: u64) {
   var rng = random.new(seed)
   heights = question.heights
-  run = run_command(
-    "- --missing -999 --years {question.years} --allow {question.allowed} "
-      + "--risk {question.percent}%{if question.is_exact { " --exact" } else { "" }}",
-    input: untidy_file(heights, edit rng),
-  )
+  arguments = "- --missing -999 --years {question.years} --allow {question.allowed} "
+    + "--risk {question.percent}%{if question.is_exact { " --exact" } else { "" }}"
+  input = untidy_file(heights, edit rng)
+  run = run_command(arguments, input)
   expect run.exit_code == 0
 
   printed = run.stdout.words().list().join(" ")
@@ -701,6 +719,11 @@ fn check_report(question: Question, seed: u64) {
   (_, ending) = printed.cut_text(" {question.recommendation()}")
   expect ending is some(caution) and caution.starts_with(" WARNING: ") == is_rising
   expect ending is some(caution) and caution.starts_with(" Note: ") == is_untested
+
+  var brief = question.brief_answer()
+  if is_rising { brief.add(brief_warning) }
+  if not input.contains("-999") { brief.add(` No year has the --missing mark "-999".`) }
+  expect run_command("{arguments} --brief", input) == CommandResult { stdout: "{brief}\n" }
 }
 
 test "the report on a record of a real size agrees with a plain model" (seed: u64) with scenarios {
@@ -831,6 +854,19 @@ fn Question.wall_caution(self) -> Text {
   }
 }
 
+fn Question.brief_line(self, wall: Int) -> Text {
+  risks = @wall_chances(wall, @years, @allowed + 1)
+  verdict = if risks.all(risk => @is_too_risky(risk)) {
+    "MISSES"
+  } else if risks.any(risk => @is_too_risky(risk)) {
+    "CAN'T TELL"
+  } else {
+    "MEETS"
+  }
+
+  "Height {wall}: {verdict}, risk {model.show(risks, @is_exact)}."
+}
+
 test "the answers for heights agree with a plain model" (seed: u64) with scenarios {
   set_time_limit(120s)
   var rng = random.new(seed)
@@ -854,16 +890,22 @@ test "the answers for heights agree with a plain model" (seed: u64) with scenari
   for index, height in heights { input.add("{2001 + index},{height}\n") }
   for wall in walls { distinct.push_unique(wall) }
 
+  arguments = "- --years {years} --allow {question.allowed} --risk {question.percent}% "
+    + walls.map(wall => "--height {wall}").join(" ")
+    + if question.is_exact { " --exact" } else { "" }
   with_tool(() => {
-    run = run_command(
-      "- --years {years} --allow {question.allowed} --risk {question.percent}% "
-        + walls.map(wall => "--height {wall}").join(" ")
-        + if question.is_exact { " --exact" } else { "" },
-      input,
-    )
+    run = run_command(arguments, input)
     caution = question.wall_caution()
     expect run.stdout.words().list().join(" ").cut_text(" as closely as ranks can tell. ").1
       == question.wall_table(distinct)
         + distinct.map(wall => " {question.wall_paragraph(wall)}{caution}").join("")
+
+    is_rising = caution.starts_with(" WARNING")
+    var brief = "{question.brief_answer()}{if is_rising { brief_warning } else { "" }}\n"
+    for wall in distinct {
+      brief.add("{question.brief_line(wall)}{if is_rising { caution } else { "" }}\n")
+    }
+
+    expect run_command("{arguments} --brief", input) == CommandResult { stdout: brief }
   })
 }

@@ -61,11 +61,23 @@ heights=$(awk 'BEGIN { for (i = 1; i <= 20; i++) print "--height=" 5 * i ".5" }'
 timeout 20 "$PROGRAM" century.csv --years 1000 --allow 500 $heights > out
 expect_text "plan for 572 exceedances in the next 1,000 years. It's known to meet the target for up to 874"
 
+# A brief answer has the same numbers at those sizes, with a line for each answer.
+"$PROGRAM" long.csv --risk 5% --brief > out
+echo 'Lowest level that meets the target: 400, risk 4.76%.' | diff - out
+"$PROGRAM" "$example" --years 9223372036854775807 --brief > out
+echo 'TOO SHORT: 35 readings, needs 83,010,348,331,692,982,263.' | diff - out
+timeout 20 "$PROGRAM" century.csv --years 1000 --allow 500 --exact --brief $heights > out
+[ "$(wc -l < out)" -eq 21 ] || { echo "expected 21 lines in:"; cat out; exit 1; }
+
 if [ -w /dev/full ]; then
   code=0
   "$PROGRAM" "$example" > /dev/full 2> out || code=$?
   [ "$code" = 3 ] || { echo "lost output should exit with 3, and not $code"; exit 1; }
   expect_text 'the report is incomplete'
+
+  code=0
+  "$PROGRAM" "$example" --brief > /dev/full 2> out || code=$?
+  [ "$code" = 3 ] || { echo "a lost brief answer should exit with 3, and not $code"; exit 1; }
 
   code=0
   "$PROGRAM" --help > /dev/full 2> out || code=$?
