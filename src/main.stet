@@ -69,8 +69,8 @@ fn print(text: Str, name: Str) -> u8 {
 }
 
 fn main() -> u8 {
-  // What's printed is the help that was asked for, or else the whole report for the input and the
-  // options that were read.
+  // What's printed is the help that was asked for, or else the whole report or brief answer for the
+  // input and the options that were read.
   claim before io.write_stdout(printed) {
     (any cli.read<Options>(_, _, _, _, _) failed request {
       request.reason == :help and printed == help_text(request)
@@ -81,7 +81,16 @@ fn main() -> u8 {
             and given.target() returns wanted
             and given.heights() returns asked
             and printed
-              == report.write(parsed, wanted, asked, if given.exact { :fraction } else { :percent })
+              == if given.brief {
+                report.write_brief(
+                  parsed,
+                  wanted,
+                  asked,
+                  if given.exact { :fraction } else { :percent },
+                )
+              } else {
+                report.write(parsed, wanted, asked, if given.exact { :fraction } else { :percent })
+              }
         }
       }
   }

@@ -4,21 +4,55 @@ part of report
 const brief_warning =
   " WARNING: The record shows a rising trend, so the assumption behind this answer is in doubt."
 
-// Any line may be copied out alone, so each has its own warning.
 pub fn write_brief(record: Record, target: Target, heights: [Height], notation: Notation) -> Text {
-  is_rising = trend.measure(record).verdict(significance) == :rising
-  var text = brief_finding(record, target, notation)
-  if is_rising { text.add(brief_warning) }
-  text.add(mark_sentences(record))
-  for height in heights {
-    text.add("\n" + brief_height(height, record, target, notation))
-    if is_rising { text.add(height_warning) }
+  brief_lines(record, target, heights, notation).join("\n") + "\n"
+}
+
+// Any line may be copied out alone, so each has its own warning.
+fn brief_lines(
+  record: Record,
+  target: Target,
+  heights: [Height],
+  notation: Notation,
+) -> List<Text> {
+  spec fails_test = trend.measure(record).p_value.is_within(5, 100)
+  claim result.size == 1 + heights.size
+  claim result[0]
+    == brief_finding(record, target, notation)
+      + (if fails_test { brief_warning } else { "" })
+      + mark_sentences(record)
+  claim every i, height in heights {
+    result[1 + i]
+      == brief_height(height, record, target, notation)
+        + if fails_test { height_warning } else { "" }
   }
 
-  text + "\n"
+  is_rising = trend.measure(record).verdict(significance) == :rising
+  first = brief_finding(record, target, notation) + if is_rising { brief_warning } else { "" }
+  var lines: List<Text> = [first + mark_sentences(record)]
+  for height in heights {
+    lines.push(
+      brief_height(height, record, target, notation) + if is_rising { height_warning } else { "" }
+    )
+  }
+
+  lines
 }
 
 fn brief_finding(record: Record, target: Target, notation: Notation) -> Text {
+  // The level, its risk and the lengths are those that the claims on `finding` name.
+  spec chosen = advice.recommend(record.readings, target)
+  claim if chosen is :use_level(level) {
+    result
+      == "Lowest level that meets the target: {level.reading.written}, "
+        + "risk {cell(bounds_at(level, target.breach(), record, target), notation)}."
+  }
+
+  claim if chosen is :too_short(shortfall) {
+    result
+      == "TOO SHORT: {record.readings.size.with_noun("reading")}, needs {brief_lengths(shortfall)}."
+  }
+
   match advice.recommend(record.readings, target) {
     :use_level(level) => "Lowest level that meets the target: {level.reading.written}, "
       + "risk {cell(bounds_at(level, target.breach(), record, target), notation)}."
@@ -28,6 +62,15 @@ fn brief_finding(record: Record, target: Target, notation: Notation) -> Text {
 }
 
 fn brief_lengths(shortfall: Shortfall) -> Text {
+  spec untied = shortfall.needed.decimal().with_commas()
+  spec tied = shortfall.needed_if_tied.decimal().with_commas()
+  claim result
+    == if shortfall.highest.is_tied() {
+      "{tied}, or {untied} with no tie for the highest"
+    } else {
+      untied
+    }
+
   needed = shortfall.needed.decimal().with_commas()
   if not shortfall.highest.is_tied() { return needed }
 
@@ -35,6 +78,20 @@ fn brief_lengths(shortfall: Shortfall) -> Text {
 }
 
 fn brief_height(height: Height, record: Record, target: Target, notation: Notation) -> Text {
+  // The risk and the verdict are those that the claims on `risk_sentence` name.
+  spec own = height.ranks(record.readings)
+  spec word = if every rank in own.first..=own.last { target.is_met(own.past, rank) } {
+    "MEETS"
+  } else if every rank in own.first..=own.last { not target.is_met(own.past, rank) } {
+    "MISSES"
+  } else {
+    "CAN'T TELL"
+  }
+
+  claim result
+    == "Height {height.written}: {word}, "
+      + "risk {cell(own.bounds(target.years, target.allowed + 1), notation)}."
+
   possible = height.ranks(record.readings)
   verdict = match possible.verdict(target) {
     :meets => "MEETS"
