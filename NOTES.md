@@ -2,7 +2,7 @@
 
 ## Open questions about the spec
 - Should `--brief` keep the trend warning? Its ticket shows none, but doesn't set aside rules 7 and
-  12. So when the trend test fails, every brief line ends with a warning.
+  12. So when the trend test fails, every brief line has a warning after its answer.
 - Should `--brief` name a `--missing` mark that matches no year? Rule 9 speaks of the report, but a
   mistyped mark spoils a brief answer just as much. So such marks are named on its first line.
 

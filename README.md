@@ -35,6 +35,7 @@ It can meet an easier target, with 4.13 for the first of these and 4.28 for the 
 | `--allow N` | how many exceedances in those years are acceptable | 0 |
 | `--height H` | a height of your own to give the odds for, such as `3.42` (can be repeated) | |
 | `--exact` | show the odds as exact fractions | |
+| `--brief` | print each answer on one line, in place of the report | |
 | `--missing MARK` | a reading that marks a missing year, such as `-999` (can be repeated) | |
 
 The record is a CSV file, or `-` for standard input, with a line such as `1990,3.42` for each year,
@@ -65,9 +66,9 @@ report names it instead, since it may be mistyped:
 
     4 readings, 1990 to 1993. No year has the --missing mark "999".
 
-The exit code is 0 for any report or the help, 1 for a record that's damaged, is empty or has a
-header that puts `year` second, 2 for a wrong option or a file that can't be read, and 3 if the
-report or the help couldn't be written.
+The exit code is 0 for any report, a brief answer or the help, 1 for a record that's damaged, is
+empty or has a header that puts `year` second, 2 for a wrong option or a file that can't be read,
+and 3 if the output couldn't be written.
 
 The trend test is exact at any length, which is slow for a very long record: 200 readings take
 under a second, 500 a few seconds, and 1,000 a minute or more and up to 600 MB. The time also grows
@@ -99,6 +100,34 @@ readings as written, with no allowance for rounding, so 4.281 is above a reading
 
 On 100 readings, twenty heights take under a second at any `--years`. Finding the period is slow if
 `--risk` is 99.99...% with thousands of nines, and more so with `--allow`.
+
+## A brief answer
+
+    ./highwater examples/harbour.csv --brief --allow 2 --height 4.00 --height 4.50
+
+In place of the report, this prints the recommendation on one line, and then a line for each height.
+No line is wrapped:
+
+    Lowest level that meets the target: 4.28, risk 4.35%.
+    Height 4.00: MISSES, risk 13.11-24.82%.
+    Height 4.50: MEETS, risk 0.00-4.35%.
+
+`--exact` makes each risk a fraction or two. A record that's too short gets one of these first
+lines, and the second is for a tied highest level:
+
+    TOO SHORT: 35 readings, needs 180.
+    TOO SHORT: 12 readings, needs 371, or 180 with no tie for the highest.
+
+If the trend test fails, every answer is followed by a warning on the same line:
+
+    Height 4: MISSES, risk 83.33%. WARNING: The record shows a rising trend, so the real risk may be higher.
+
+The first line also names any `--missing` mark that matches no year. Only the report says when a
+record couldn't be tested for a trend.
+
+To list many gauges:
+
+    for gauge in gauges/*.csv; do echo "$gauge: $(./highwater "$gauge" --brief)"; done
 
 ## What's proved, and what's tested
 
@@ -160,8 +189,15 @@ Proved, of the report:
   note in just the cases that the recommendation does.
 - A target is accepted just if `--allow` is less than `--years`, and `--risk` was read as a chance
   above 0% and below 100%.
-- The command prints the report for the bytes and the options that it read, or else the help that
-  was asked for. It exits with 0 just if that was written, and with 3 just if writing it failed.
+- The command prints the report or the brief answer for the bytes and the options that it read, or
+  else the help that was asked for. It exits with 0 just if that was written, and with 3 just if
+  writing it failed.
+
+Proved, of a brief answer:
+
+- It names the same level and risk as the report's recommendation, or else the same lengths.
+- Each height follows in order, with the same risk and verdict as its paragraph.
+- Each of those answers has a warning just if the p-value is 5% or less.
 
 Only tested:
 
@@ -171,7 +207,9 @@ Only tested:
   and the trend test, the line that gives the target, and the words of the cautions.
 - The order of the heights' paragraphs, how each lists the years that exceeded it, and its sentence
   on being higher than the record.
-- That the section on the record names the marks that were found to match no year, and their order.
+- That the section on the record and a brief answer name the marks that were found to match no year,
+  and their order.
+- Joining the brief answers into lines, and that none has a line break inside it.
 - Reading the command line and `--risk`, opening the file, the messages for errors, and exit codes 1
   and 2.
 - That the library reads a number's digits rightly, and that its order for heights is that of the
@@ -179,8 +217,8 @@ Only tested:
 
 The tests compare the printed table, trend test and recommendation with a separate
 [model](src/model.tests), on records of 35 to 45 readings with ties and missing years, and the
-heights' section on records of up to 12. They also damage each byte of two sample records in every
-way.
+heights' section on records of up to 12. They compare the brief answer for each of those records
+with the model too. They also damage each byte of two sample records in every way.
 
 Checked at run time: that each chance is between 0 and 1, and that Int arithmetic doesn't overflow.
 
