@@ -136,40 +136,42 @@ takes, and they assume what Stet's libraries claim, such as those for big intege
 
 Proved, of the record:
 
-- It's accepted just if it has a reading, no damaged line, no repeated year and no header that puts
-  `year` second. [src/record_format.stet](src/record_format.stet) defines a sound line.
+- It's accepted if it has a reading, no damaged line, no repeated year and no header that puts
+  `year` second, and otherwise it's refused. [src/record_format.stet](src/record_format.stet)
+  defines a sound line.
 - Every line gives a reading unless it's blank, a comment, the header or marked as missing, and
   there are no other readings. They're in order of year.
-- The years that are found to be missing are just those with no reading, from the first year of the
-  file to the last.
-- The marks that are found to match no year are just those that match none, each once.
+- From the file's first year to its last, every year with no reading is found to be missing, and no
+  other is.
+- Every `--missing` mark that matches no year is found, once, and no other is.
 
 Proved, of the calculations, which depend only on the readings' heights and their order:
 
-- Each height is listed once, from the highest down, with a rank for each reading that has it.
+- Each recorded level is listed once, from the highest down, with a rank for each of its readings.
 - The odds worked out for a rank are exactly the share of all orderings in which the event happens.
   [src/orderings.stet](src/orderings.stet) defines those counts, with no formula.
 - The bounds worked out for a tie are the least and the greatest odds among its ranks.
-- The p-value is exactly the share of the readings' orderings that have no more falling pairs than
-  the record, at any length and with any ties. [src/shuffles.stet](src/shuffles.stet) defines those
-  counts, with no formula. The counts of rising, falling and tied pairs are right too.
+- The trend test's p-value is exactly the share of the readings' orderings that rise at least as
+  often as the record, at any length and with any ties. [src/shuffles.stet](src/shuffles.stet)
+  defines those counts, with no formula. The counts of rising, falling and tied pairs are right too.
 - The level that's chosen is one of the readings. It meets the target however its ties are broken,
-  and no reading that ranks below it is sure to.
+  and no lower reading is sure to.
 - The record is found too short only if no reading is sure to meet the target, and the length
   that's worked out is the shortest that would do.
 
 Proved, of your own heights:
 
-- They're accepted just if all are numbers, and that's settled before the record is opened. They
-  keep their order, and equal ones are kept once, as first spelled.
-- Each has the ranks given above, and its bounds are the least and the greatest odds among them.
-- All heights above the record have the same ranks, which are all that the odds are worked out from.
-  Raising a height never gives it worse ones.
-- A height MEETS the target just if it does at every rank that it could have, and MISSES it just if
-  it does at none.
+- They're accepted if all are numbers, and otherwise refused before the record is opened. They keep
+  their order, and equal ones are kept once, as first spelled.
+- Each has the ranks that "Your own heights" describes, and its bounds are the least and the
+  greatest odds among them.
+- All heights above the record have the same ranks, and so the same odds. Raising a height never
+  gives it a worse rank.
+- A height MEETS the target if it meets it at every rank that it could have, and MISSES it if it
+  meets it at none. Otherwise the record CAN'T TELL.
 - At its worst rank, the number to plan for is the least that keeps within the risk, and the period
-  is the longest that meets the target. No period is found only if none would do.
-- The years that are found to have exceeded it are just those with a higher reading.
+  is the longest that meets the target. If any period meets it, one is found.
+- Every year with a higher reading is found to have exceeded the height, and no other is.
 
 Proved, of the report:
 
@@ -181,37 +183,40 @@ Proved, of the report:
   too short, and gives the lengths that were worked out.
 - If the p-value is 5% or less, the recommendation is followed by the warning. If even a steady rise
   couldn't bring it that low, it's followed by a note that the record couldn't be tested. Otherwise
-  it has no caution. A record that never falls always gets one of those two.
-- The report ends there, unless heights are given. Then it's the same up to there, and their section
-  follows.
+  it has neither. A record that never falls always gets the warning or the note.
+- Giving heights adds their section at the end, and changes nothing before it.
 - Each height has a row, whose cells are made from its own bounds, and a paragraph that gives its
-  risk, its verdict, the number to plan for and the period. That paragraph ends with a warning or a
-  note in just the cases that the recommendation does.
-- A target is accepted just if `--allow` is less than `--years`, and `--risk` was read as a chance
-  above 0% and below 100%.
-- The command prints the report or the brief answer for the bytes and the options that it read, or
-  else the help that was asked for. It exits with 0 just if that was written, and with 3 just if
-  writing it failed.
+  risk, its verdict, the number to plan for and the period. That paragraph has a warning or a note
+  when the recommendation does, and only then.
 
-Proved, of a brief answer:
+Proved, of a brief answer's lines, before they're joined and printed:
 
-- It names the same level and risk as the report's recommendation, or else the same lengths.
+- The first names the same level and risk as the report's recommendation, or else the same lengths.
 - Each height follows in order, with the same risk and verdict as its paragraph.
-- Each of those answers has a warning just if the p-value is 5% or less.
+- Every line has a warning if the p-value is 5% or less, and none has otherwise.
+
+Proved, of the command:
+
+- A target is accepted if `--allow` is less than `--years`, and `--risk` was read as a chance above
+  0% and below 100%. Any other is refused.
+- Standard output gets nothing but the help that was asked for, or the report or brief answer for
+  the record and the options that were read.
+- The exit code is 0 if that was written, 3 if writing it failed, and otherwise neither.
 
 Only tested:
 
-- The last steps from those results to the page: reducing a fraction, aligning the table and
-  wrapping paragraphs.
-- The rest of the wording, which includes the table's headings and ranks, the sections on the record
-  and the trend test, the line that gives the target, and the words of the cautions.
+- The last steps from those results to the page: writing a chance as a fraction, as `--exact` does
+  throughout, aligning the tables, wrapping paragraphs and joining a brief answer's lines.
+- That no brief line has a line break inside it.
+- What the RECORD and TREND TEST sections say, figures included, such as the p-value and the years
+  left out. Working those out is proved, but printing them isn't.
+- Naming the `--missing` marks that match no year, in the report and in a brief answer.
+- The rest of the wording, which includes the table's headings and ranks, the line that gives the
+  target, how many more readings are needed, and the words of the warnings and notes.
 - The order of the heights' paragraphs, how each lists the years that exceeded it, and its sentence
   on being higher than the record.
-- That the section on the record and a brief answer name the marks that were found to match no year,
-  and their order.
-- Joining the brief answers into lines, and that none has a line break inside it.
-- Reading the command line and `--risk`, opening the file, the messages for errors, and exit codes 1
-  and 2.
+- Reading the command line and `--risk`, and that a correct command line is never refused.
+- Opening the file, the messages for errors, and exit codes 1 and 2.
 - That the library reads a number's digits rightly, and that its order for heights is that of the
   numbers.
 
