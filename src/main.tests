@@ -144,6 +144,24 @@ test "a record that's damaged or can't be read gives no report" with scenarios {
   })
 }
 
+test "a number that isn't a calendar year is refused as a year" with scenarios {
+  (options, input, line_number) = each(
+    (
+      "--years 1 --risk 25%",
+      "year,level\n96,3.1\n97,3.2\n98,3.3\n99,3.4\n00,3.5\n01,3.6\n02,3.7\n03,3.8\n",
+      2,
+    ),
+    ("--brief --years 1 --risk 1/6", "0,1\n1990,0.62\n1991,0.71\n1992,0.55\n1993,0.68\n", 1),
+    ("", "199001,3.42\n199002,3.17\n", 1),
+    ("--years 1 --risk 25%", "1990,3.4\n1991,3.1\n10000,NA\n1992,3.6\n", 3),
+  )
+  message = "the year isn't a whole number from 1000 to 9999"
+  with_tool(() => {
+    expect run_command("- {options}", input)
+      == CommandResult { exit_code: 1, stderr: "highwater: line {line_number}: {message}\n" }
+  })
+}
+
 test "a record whose header puts the year second is refused" with scenarios {
   message = "the year has to come first, as in 1990,3.42\n"
   with_tool(() => {
