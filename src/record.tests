@@ -54,6 +54,37 @@ test "a damaged line is refused, even if it's the first" {
   )
 }
 
+fn check_year(year: Int) {
+  digits = "{year}".trim_prefix("-")
+  sign = if year < 0 { "-" } else { "+" }
+  for cell in ["{year}", "{sign}{digits}", "{sign}{digits.pad_start(30, '0')}", "\" {year}\t\""] {
+    for reading in ["3.1", "", "NA", "-999"] {
+      for (text, line_number) in [
+        ("{cell},{reading}\n5432,1", 1),
+        ("5432,1\n{cell},{reading}", 2),
+      ] {
+        if 1000 <= year <= 9999 {
+          record = parse(text, ["-999"])
+          expect record.first_year == min(year, 5432) and record.last_year == max(year, 5432)
+        } else {
+          expect parse(text, ["-999"]) fails :bad_line(line_number, :bad_year)
+        }
+      }
+    }
+  }
+}
+
+test "a year is accepted just from 1000 to 9999, however it's spelled, and even if it's missing" (
+  year: Int,
+) {
+  // A year can't be in the record twice.
+  if year != 5432 { check_year(year) }
+}
+
+test "the range of years includes both of its ends" {
+  check_year(each(-1990, 0, 999, 1000, 9999, 10_000, (1 << 32) + 1990))
+}
+
 test "a number whose exponent can't be held exactly is refused, and matches no mark" {
   expect parse("1990,1e{each("", "-")}99999999999999999999") fails :bad_line(1, :bad_reading)
   expect parse("1990,1e72057594037927937", ["1e72057594037927938"]) fails :bad_line(1, :bad_reading)

@@ -88,7 +88,7 @@ spec fn Row.gives(self, reading: Reading) -> Bool {
 
 spec fn Row.is_sound(self, marks: [Text]) -> Bool {
   parsed_int(@year) is some(year)
-    and -(1 << 31) <= year < 1 << 31
+    and 1000 <= year <= 9999
     and (@is_marked_missing(marks) or number_in(@reading) is not none)
 }
 
