@@ -23,6 +23,7 @@
 13. A brief answer gives the same level, risks, lengths and verdicts as the report does for the same
     record and options.
 14. Each brief answer takes one line, however long it is.
+15. A record with a year outside 1000 to 9999 never gets an answer.
 
 ## Other rules
 The owner has settled these:

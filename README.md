@@ -43,10 +43,12 @@ in any order and any one unit. A year may have only one line, and is missing if 
 end in LF or CR LF, though the last needs no ending. Each has one of these forms, and any other line
 is damaged and stops the command:
 
-- **A year and its reading.** The year is a whole number that fits in 32 bits, and may have a sign.
-  The reading is a number such as `3.42`, `-.5` or `31e-1`, with any exponent under 2^56 in size.
-- **A year that's marked as missing.** Its reading is empty, or `-`, `NA`, `N/A` or `NaN` in any mix
-  of capitals, or it matches a `--missing` mark by being spelled alike or equal as a number.
+- **A year and its reading.** The year is a whole number from 1000 to 9999, and may have a plus sign
+  or leading zeros. The reading is a number such as `3.42`, `-.5` or `31e-1`, with any exponent
+  under 2^56 in size.
+- **A year that's marked as missing.** The year has the same limits. Its reading is empty, or `-`,
+  `NA`, `N/A` or `NaN` in any mix of capitals, or it matches a `--missing` mark by being spelled
+  alike or equal as a number.
 - **A header,** with only blank lines and comments before it. Its first cell has no digit from 0 to
   9, and its second isn't a number.
 - **A comment,** which begins with `#`. It can't have a line break inside it, such as a lone carriage
@@ -138,7 +140,7 @@ Proved, of the record:
 
 - It's accepted if it has a reading, no damaged line, no repeated year and no header that puts
   `year` second, and otherwise it's refused. [src/record_format.stet](src/record_format.stet)
-  defines a sound line.
+  defines a sound line, whose year is from 1000 to 9999 even if it's marked as missing.
 - Every line gives a reading unless it's blank, a comment, the header or marked as missing, and
   there are no other readings. They're in order of year.
 - From the file's first year to its last, every year with no reading is found to be missing, and no

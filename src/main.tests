@@ -434,8 +434,9 @@ test "a period may be too long for 64 bits" with scenarios {
 
 test "missing years change nothing but the account of the record" with scenarios {
   with_tool(() => {
-    full = run_command("-", input: "1,2\n2,5\n3,5\n4,6\n5,8").stdout
-    gappy = run_command("- --missing 99", input: "1,2\n2,\n3,5\n7,5\n8,99\n9,6\n50,8\n51,NA").stdout
+    full = run_command("-", input: "2001,2\n2002,5\n2003,5\n2004,6\n2005,8").stdout
+    lines = "2001,2\n2002,\n2003,5\n2007,5\n2008,99\n2009,6\n2050,8\n2051,NA"
+    gappy = run_command("- --missing 99", input: lines).stdout
     expect full.contains("\nODDS\n")
     expect full.cut_text("\nODDS\n").1 == gappy.cut_text("\nODDS\n").1
   })
@@ -467,7 +468,7 @@ test "a brief answer gives the length that a short record needs" with scenarios 
   check_brief(harbour, "", "TOO SHORT: 35 readings, needs 180.")
   check_brief("1990,3.4", "--risk 1%", "TOO SHORT: 1 reading, needs 1,980.")
   check_brief(
-    "1,3\n2,9\n3,9\n4,7\n",
+    "2001,3\n2002,9\n2003,9\n2004,7\n",
     "--years 1 --risk 1/5",
     "TOO SHORT: 4 readings, needs 9, or 4 with no tie for the highest.",
   )
@@ -534,13 +535,14 @@ test "every brief line warns, just when the trend test fails" with scenarios {
   )
   with_tool(() => {
     arguments = "- --brief --years 1 {options} --height 9 --height 0"
-    steady =
-      run_command(arguments, "1,2\n2,1\n3,3\n4,5\n5,4\n").stdout.lines().map(line => "{line}")
+    steady = run_command(arguments, "2001,2\n2002,1\n2003,3\n2004,5\n2005,4\n").stdout
+      .lines()
+      .map(line => "{line}")
     expect steady.size == 3 and steady[0] == answer
     expect not steady.any(line => line.contains("WARNING"))
 
     warning = " WARNING: The record shows a rising trend, so the real risk may be higher."
-    expect run_command(arguments, "1,1\n2,2\n3,3\n4,5\n5,4\n") == CommandResult {
+    expect run_command(arguments, "2001,1\n2002,2\n2003,3\n2004,5\n2005,4\n") == CommandResult {
       stdout: "{answer}{brief_warning}\n{steady[1]}{warning}\n{steady[2]}{warning}\n",
     }
   })
@@ -549,7 +551,7 @@ test "every brief line warns, just when the trend test fails" with scenarios {
 test "a brief answer warns at a p-value of 5%, and not just over it" with scenarios {
   (heights, is_rising) = each(("111222", true), ("4112313234424", false))
   var input = ""
-  for year, height in heights.char_list() { input.add("{year},{height}\n") }
+  for index, height in heights.char_list() { input.add("{2001 + index},{height}\n") }
   with_tool(() => {
     expect run_command("- --brief", input).stdout.ends_with("{brief_warning}\n") == is_rising
   })
@@ -568,7 +570,7 @@ test "a brief answer names a mistyped mark, on its first line" with scenarios {
 
 test "no line break in an option can split a brief line" with scenarios {
   check_brief(
-    "1,1\n2,2\n3,3\n4,4\n",
+    "2001,1\n2002,2\n2003,3\n2004,4\n",
     shlex.join(["--missing", "a\nb\r\u{2028}c", "--missing", "NA", "--height", "\n4\r\n"]),
     "TOO SHORT: 4 readings, needs 180.{brief_warning} "
       + `No year has the --missing mark "a\x0ab\x0d\xe2\x80\xa8c". `

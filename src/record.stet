@@ -5,7 +5,8 @@ import csv
 import decimal
 import system
 
-pub type Year = i32
+// Any other number may be a year's last two digits, a month or a column's number.
+pub type Year = Int where 1000 <= it <= 9999
 
 // Heights are only ever compared, so their unit and datum don't matter. `written` is the height as
 // the record spells it, which is how the report shows it.
@@ -26,7 +27,7 @@ pub type Record {
 
 pub table Mistake  | message: Str {
   not_two_cells    | "expected a year and a reading, as in 1990,3.42"
-  bad_year         | "the year isn't a whole number, such as 1990"
+  bad_year         | "the year isn't a whole number from 1000 to 9999"
   bad_reading      | "the reading isn't a number, such as 3.42 (leave it empty if it's missing)"
   year_second      | "the year has to come first, as in 1990,3.42"
   repeated_year    | "this year is already in the record"
@@ -219,9 +220,9 @@ pub fn Record.gaps(self) -> List<Span> {
   claim every gap in result { @first_year <= gap.first <= gap.last <= @last_year }
   claim result.sum(gap => gap.last - gap.first + 1) + @readings.size == @last_year - @first_year + 1
 
-  var gaps = List<Span>(), expected = Int(@first_year)
+  var gaps = List<Span>(), expected: Int = @first_year
   for index, reading in @readings {
-    invariant expected == if index == 0 { Int(@first_year) } else { @readings[index - 1].year + 1 }
+    invariant expected == if index == 0 { @first_year } else { @readings[index - 1].year + 1 }
     invariant every gap in gaps { @first_year <= gap.first <= gap.last < expected }
     invariant every year in @first_year..expected {
       (any gap in gaps { gap.first <= year <= gap.last })
@@ -230,11 +231,9 @@ pub fn Record.gaps(self) -> List<Span> {
 
     invariant gaps.sum(gap => gap.last - gap.first + 1) + index == expected - @first_year
 
-    if reading.year > expected {
-      gaps.push(Span { first: expected, last: Int(reading.year) - 1 })
-    }
+    if reading.year > expected { gaps.push(Span { first: expected, last: reading.year - 1 }) }
 
-    expected = Int(reading.year) + 1
+    expected = reading.year + 1
   }
 
   if expected <= @last_year { gaps.push(Span { first: expected, last: @last_year }) }

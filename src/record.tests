@@ -144,7 +144,7 @@ test "each year of a damaged record is a reading or in a gap, or the record is r
   record = parse(bytes.utf8_lossy()) catch RecordError(_) { return }
 
   missing = record.gaps().sum(gap => gap.last - gap.first + 1)
-  expect record.readings.size + missing == Int(record.last_year) - record.first_year + 1
+  expect record.readings.size + missing == record.last_year - record.first_year + 1
 }
 
 type Damage = overwrite | insert | delete

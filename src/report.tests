@@ -187,9 +187,9 @@ test "the table of heights has the column that the target limits" {
 }
 
 test "the years above a height run on until one is missing, lower or equal" {
-  lines = "-2,9\n-1,9\n0,9\n1,NA\n2,9\n3,5.0\n4,9\n5,1\n2147483646,6\n2147483647,6\n"
+  lines = "1000,9\n1001,9\n1002,9\n1003,NA\n1004,9\n1005,5.0\n1006,9\n1007,1\n9998,6\n9999,6\n"
   expect history_sentence(asked("5")[0], record.parse(lines))
-    == "5 was exceeded by 7 readings (-2 to 0, 2, 4, 2147483646 to 2147483647)."
+    == "5 was exceeded by 7 readings (1000 to 1002, 1004, 1006, 9998 to 9999)."
 }
 
 fn answer_for(height: Str, readings: Str, target: Target) -> Text {
