@@ -557,6 +557,37 @@ test "a brief answer warns at a p-value of 5%, and not just over it" with scenar
   })
 }
 
+test "a brief answer shows that a flood was lost to a spreadsheet's error" with scenarios {
+  check_brief(
+    harbour.replace("2007,4.28", "#REF!,4.28"),
+    "--years 5 --risk 30%",
+    "Lowest level that meets the target: 3.96, risk 24.29%. "
+      + "Left out: 3 missing years (1998, 2007, 2013).",
+  )
+}
+
+test "a brief answer names the years left out between the first and the last allowed"
+    with scenarios {
+  check_brief(
+    "9999,3.2\n1000,3.4\n+1001,3.9\n1002,3.1\n",
+    "--years 1 --risk 20%",
+    "Lowest level that meets the target: 3.9, risk 20.00%. "
+      + "Left out: 8,996 missing years (1003 to 9998).",
+  )
+}
+
+test "the years left out follow a brief answer's warning, and come before its marks"
+    with scenarios {
+  check_brief(
+    "2010,3.1\n2011,3.2\n2013,3.3\n2014,3.4\n2015,3.5\n2016,\n",
+    "--height 4 --missing 9999",
+    "TOO SHORT: 5 readings, needs 180.{brief_warning} Left out: 2 missing years (2012, 2016). "
+      + `No year has the --missing mark "9999".`
+      + "\nHeight 4: CAN'T TELL, risk 0.00-80.00%. WARNING: The record shows a rising trend, so the "
+      + "real risk may be higher.",
+  )
+}
+
 test "a brief answer names a mistyped mark, on its first line" with scenarios {
   check_brief(
     "1990,3.4\n1991,9999\n1992,3.1\n1993,3.6\n1994,-999\n",
