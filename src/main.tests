@@ -2,6 +2,7 @@
 import random
 import shlex
 import server/scenarios { CommandResult, run_command }
+import ./helpers
 import ./model { Ratio }
 
 fn with_tool(scene: fn()) {
@@ -586,6 +587,44 @@ test "the years left out follow a brief answer's warning, and come before its ma
       + "\nHeight 4: CAN'T TELL, risk 0.00-80.00%. WARNING: The record shows a rising trend, so the "
       + "real risk may be higher.",
   )
+}
+
+// What a file has for one year.
+type Entry = reading(helpers.Height) | marked | commented_out | no_line
+type Entries = List<Entry> where it.size <= 12
+
+// The entries are for the years from 2001 on. 2000 has a reading, since a record needs one.
+fn file_of(entries: [Entry]) -> Text {
+  var text = "2000,3\n"
+  for index, entry in entries {
+    match entry {
+      :reading(height) => text.add("{2001 + index},{height}\n")
+      :marked => text.add("{2001 + index},-999\n")
+      :commented_out => text.add("#REF!,9\n")
+      :no_line => {}
+    }
+  }
+
+  text
+}
+
+test "a brief answer's first line names the same missing years as the report" (entries: Entries)
+    with scenarios {
+  last_named = entries.find_last_where(entry => entry is :reading(_) | :marked) else -1
+  is_missing = entries[..last_named + 1].map(entry => entry is not :reading(_))
+  sentence = model.left_out(is_missing, 2001)
+  arguments = "- --years 1 --risk 25% --height 4 --missing -999"
+  with_tool(() => {
+    (section, _) = run_command(arguments, file_of(entries)).stdout.cut_text("\nODDS\n")
+    brief = run_command("{arguments} --brief", file_of(entries)).stdout
+    for printed in [section.replace("\n", " "), brief.lines()[0]] {
+      expect printed.contains(sentence)
+    }
+
+    for printed in [section, brief] {
+      expect printed.count("Left") == if sentence.is_empty() { 0 } else { 1 }
+    }
+  })
 }
 
 test "a brief answer names a mistyped mark, on its first line" with scenarios {

@@ -122,3 +122,22 @@ fn sum(counts: [Integer]) -> Integer {
   for count in counts { total = total.add(count) }
   total
 }
+
+// The sentence on missing years, given whether each year from `first_year` on is missing.
+pub fn left_out(is_missing: [Bool], first_year: Int) -> Text {
+  var runs = List<Text>(), year = first_year
+  for run in is_missing.chunks_by(flag => flag) {
+    if run[0] {
+      runs.push(if run.size == 1 { "{year}" } else { "{year} to {year + run.size - 1}" })
+    }
+
+    year += run.size
+  }
+
+  count = is_missing.count(flag => flag)
+  if count == 0 {
+    ""
+  } else {
+    " Left out: {count.with_noun("missing year")} ({runs.join(", ")})."
+  }
+}

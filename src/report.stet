@@ -127,13 +127,20 @@ fn count_and_years(spans: [Span], noun: Str) -> Text {
 fn record_section(record: Record) -> Text {
   var text = "{record.readings.size.with_noun("reading")}, "
   text.add("{span(record.first_year, record.last_year)}.")
+  "RECORD\n" + paragraph(text + left_out_sentence(record) + mark_sentences(record))
+}
+
+// The sentence on any missing years, with a space before it.
+fn left_out_sentence(record: Record) -> Text {
+  claim result
+    == if record.readings.size == record.last_year - record.first_year + 1 {
+      ""
+    } else {
+      " Left out: {count_and_years(record.gaps(), "missing year")}."
+    }
 
   gaps = record.gaps()
-  if not gaps.is_empty() {
-    text.add(" Left out: {count_and_years(gaps, "missing year")}.")
-  }
-
-  "RECORD\n" + paragraph(text + mark_sentences(record))
+  if gaps.is_empty() { "" } else { " Left out: {count_and_years(gaps, "missing year")}." }
 }
 
 // A sentence for each mark that matches no year, with a space before it.

@@ -20,6 +20,7 @@ fn brief_lines(
   claim result[0]
     == brief_finding(record, target, notation)
       + (if fails_test { brief_warning } else { "" })
+      + left_out_sentence(record)
       + mark_sentences(record)
   claim every i, height in heights {
     result[1 + i]
