@@ -3,8 +3,6 @@
 ## Open questions about the spec
 - Should `--brief` keep the trend warning? Its ticket shows none, but doesn't set aside rules 7 and
   12. So when the trend test fails, every brief line has a warning after its answer.
-- Should `--brief` name a `--missing` mark that matches no year? Rule 9 speaks of the report, but a
-  mistyped mark spoils a brief answer just as much. So such marks are named on its first line.
 
 ## Rules that must always hold
 1. The odds are exact: each is the share of all orderings of past and future years in which it happens.
@@ -16,7 +14,8 @@
    README.md gives, is never taken for a missing year.
 7. When the trend test fails, every recommendation warns me that its assumption is in doubt.
 8. A record whose header puts `year` second never gets a report.
-9. The report names every mark of mine that matches no year, and no mark that matches one.
+9. The report names every mark of mine that matches no year, and no mark that matches one. So does
+   a brief answer's first line.
 10. A height MEETS or MISSES my target only if it does so at every rank that it could have.
 11. All heights above my highest reading get the same odds, however high they are.
 12. When the trend test fails, every height's paragraph warns me.
@@ -24,6 +23,7 @@
     record and options.
 14. Each brief answer takes one line, however long it is.
 15. A record with a year outside 1000 to 9999 never gets an answer.
+16. A brief answer's first line names the same missing years as the report.
 
 ## Other rules
 The owner has settled these:
@@ -69,4 +69,3 @@ The rest are the program's own choices:
   empty reading, but not a year that has no line.
 - A `--height` has the same padding as a mark, and is shown without it. The double quotes that a
   cell may have aren't part of a number, so a height can't have them.
-- A brief answer names its unmatched marks after any warning, in the report's words and order.

@@ -110,7 +110,7 @@ On 100 readings, twenty heights take under a second at any `--years`. Finding th
 In place of the report, this prints the recommendation on one line, and then a line for each height.
 No line is wrapped:
 
-    Lowest level that meets the target: 4.28, risk 4.35%.
+    Lowest level that meets the target: 4.28, risk 4.35%. Left out: 2 missing years (1998, 2013).
     Height 4.00: MISSES, risk 13.11-24.82%.
     Height 4.50: MEETS, risk 0.00-4.35%.
 
@@ -124,8 +124,10 @@ If the trend test fails, every answer is followed by a warning on the same line:
 
     Height 4: MISSES, risk 83.33%. WARNING: The record shows a rising trend, so the real risk may be higher.
 
-The first line also names any `--missing` mark that matches no year. Only the report says when a
-record couldn't be tested for a trend.
+Only the report says when a record couldn't be tested for a trend.
+
+The first line then names any years that were left out, and last any `--missing` marks that match no
+year, in the report's words.
 
 To list many gauges:
 
@@ -196,6 +198,8 @@ Proved, of a brief answer's lines, before they're joined and printed:
 - The first names the same level and risk as the report's recommendation, or else the same lengths.
 - Each height follows in order, with the same risk and verdict as its paragraph.
 - Every line has a warning if the p-value is 5% or less, and none has otherwise.
+- The first has the "Left out" sentence unless every year has a reading, and it's made from the
+  years that were found to be missing.
 
 Proved, of the command:
 
@@ -212,6 +216,7 @@ Only tested:
 - That no brief line has a line break inside it.
 - What the RECORD and TREND TEST sections say, figures included, such as the p-value and the years
   left out. Working those out is proved, but printing them isn't.
+- How a list of years is written, and that the report's "Left out" sentence is the brief answer's.
 - Naming the `--missing` marks that match no year, in the report and in a brief answer.
 - The rest of the wording, which includes the table's headings and ranks, the line that gives the
   target, how many more readings are needed, and the words of the warnings and notes.

@@ -444,6 +444,7 @@ test "missing years change nothing but the account of the record" with scenarios
 }
 
 const harbour: [u8] = embed "../examples/harbour.csv"
+const harbour_left_out = " Left out: 2 missing years (1998, 2013)."
 
 fn check_brief(input: [u8], options: Str, lines: Str) {
   with_tool(() => {
@@ -455,18 +456,18 @@ test "a brief answer gives the lowest level that meets the target" with scenario
   check_brief(
     harbour,
     "--years 5 --risk 30%",
-    "Lowest level that meets the target: 4.13, risk 23.72%.",
+    "Lowest level that meets the target: 4.13, risk 23.72%.{harbour_left_out}",
   )
   check_brief(
     "year,level\n1990,3450\n1991,3612\n1992,-999\n1993,3388\n1994,3905\n1995,NA\n1996,3301\n"
       + "1997,3575\n1998,3420\n1999,3499\n2000,3350\n",
     "--years 1 --risk 20% --missing -999",
-    "Lowest level that meets the target: 3612, risk 20.00%.",
+    "Lowest level that meets the target: 3612, risk 20.00%. Left out: 2 missing years (1992, 1995).",
   )
 }
 
 test "a brief answer gives the length that a short record needs" with scenarios {
-  check_brief(harbour, "", "TOO SHORT: 35 readings, needs 180.")
+  check_brief(harbour, "", "TOO SHORT: 35 readings, needs 180.{harbour_left_out}")
   check_brief("1990,3.4", "--risk 1%", "TOO SHORT: 1 reading, needs 1,980.")
   check_brief(
     "2001,3\n2002,9\n2003,9\n2004,7\n",
@@ -480,7 +481,7 @@ test "each height gets a brief line, in the report's order and spelling" with sc
     harbour,
     "--allow 2 --height 4.50 --height 4.2 --height ' 4.00' --height 4.5 --height 4.28",
     """
-      Lowest level that meets the target: 4.28, risk 4.35%.
+      Lowest level that meets the target: 4.28, risk 4.35%.{harbour_left_out}
       Height 4.50: MEETS, risk 0.00-4.35%.
       Height 4.2: CAN'T TELL, risk 4.34-13.12%.
       Height 4.00: MISSES, risk 13.11-24.82%.
@@ -519,8 +520,8 @@ test "a brief line is never wrapped" with scenarios {
   check_brief(
     harbour,
     "--exact --years 100 --allow 30 --risk 50% --height 3.55",
-    "Lowest level that meets the target: 3.57, risk 310027829495745434230307/{whole}.\n"
-      + "Height 3.55: MISSES, risk 389156463856331994761907/{whole} to "
+    "Lowest level that meets the target: 3.57, risk 310027829495745434230307/{whole}."
+      + "{harbour_left_out}\nHeight 3.55: MISSES, risk 389156463856331994761907/{whole} to "
       + "460627488440087597822707/{whole}.",
   )
 }
@@ -631,10 +632,9 @@ test "a brief answer names a mistyped mark, on its first line" with scenarios {
   check_brief(
     "1990,3.4\n1991,9999\n1992,3.1\n1993,3.6\n1994,-999\n",
     "--years 1 --risk 20% --missing 999 --missing -999 --height 4",
-    """
-      Lowest level that meets the target: 9999, risk 20.00%. No year has the --missing mark "999".
-      Height 4: CAN'T TELL, risk 20.00-40.00%.
-      """,
+    "Lowest level that meets the target: 9999, risk 20.00%. Left out: 1 missing year (1994). "
+      + `No year has the --missing mark "999".`
+      + "\nHeight 4: CAN'T TELL, risk 20.00-40.00%.",
   )
 }
 
@@ -812,6 +812,11 @@ fn check_report(question: Question, seed: u64) {
 
   var brief = question.brief_answer()
   if is_rising { brief.add(brief_warning) }
+
+  // The readings are in the odd years from 1901 on, and 1900 may have been marked.
+  first_year = if input.contains("\n1900,") { 1900 } else { 1901 }
+  is_missing = List.filled_by(1900 + 2 * heights.size - first_year, i => (first_year + i) % 2 == 0)
+  brief.add(model.left_out(is_missing, first_year))
   if not input.contains("-999") { brief.add(` No year has the --missing mark "-999".`) }
   expect run_command("{arguments} --brief", input) == CommandResult { stdout: "{brief}\n" }
 }

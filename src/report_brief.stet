@@ -30,7 +30,7 @@ fn brief_lines(
 
   is_rising = trend.measure(record).verdict(significance) == :rising
   first = brief_finding(record, target, notation) + if is_rising { brief_warning } else { "" }
-  var lines: List<Text> = [first + mark_sentences(record)]
+  var lines: List<Text> = [first + left_out_sentence(record) + mark_sentences(record)]
   for height in heights {
     lines.push(
       brief_height(height, record, target, notation) + if is_rising { height_warning } else { "" }

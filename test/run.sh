@@ -65,7 +65,8 @@ expect_text "plan for 572 exceedances in the next 1,000 years. It's known to mee
 "$PROGRAM" long.csv --risk 5% --brief > out
 echo 'Lowest level that meets the target: 400, risk 4.76%.' | diff - out
 "$PROGRAM" "$example" --years 9223372036854775807 --brief > out
-echo 'TOO SHORT: 35 readings, needs 83,010,348,331,692,982,263.' | diff - out
+left_out='Left out: 2 missing years (1998, 2013).'
+echo "TOO SHORT: 35 readings, needs 83,010,348,331,692,982,263. $left_out" | diff - out
 timeout 20 "$PROGRAM" century.csv --years 1000 --allow 500 --exact --brief $heights > out
 [ "$(wc -l < out)" -eq 21 ] || { echo "expected 21 lines in:"; cat out; exit 1; }
 
