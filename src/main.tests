@@ -559,6 +559,30 @@ test "a brief answer warns at a p-value of 5%, and not just over it" with scenar
   })
 }
 
+const brief_note = " Note: The record couldn't be tested for a rising trend."
+
+test "every brief line says that the trend couldn't be tested" with scenarios {
+  check_brief(
+    "1990,3.1\n1991,3.5\n1992,3.9\n",
+    "--years 1 --risk 25% --height 4",
+    """
+      Lowest level that meets the target: 3.9, risk 25.00%.{brief_note}
+      Height 4: MEETS, risk 0.00-25.00%.{brief_note}
+      """,
+  )
+}
+
+test "a brief answer's note comes before the years left out and the marks" with scenarios {
+  check_brief(
+    "1990,3.1\n1991,3.5\n1992,\u{2013}\n1993,3.9\n",
+    "--years 1 --risk 25% --height 4 --height 3.5 --missing \u{2013} --missing -999",
+    "Lowest level that meets the target: 3.9, risk 25.00%.{brief_note} "
+      + `Left out: 1 missing year (1992). No year has the --missing mark "-999".`
+      + "\nHeight 4: MEETS, risk 0.00-25.00%.{brief_note}"
+      + "\nHeight 3.5: MISSES, risk 50.00%.{brief_note}",
+  )
+}
+
 test "a brief answer shows that a flood was lost to a spreadsheet's error" with scenarios {
   check_brief(
     harbour.replace("2007,4.28", "#REF!,4.28"),
