@@ -583,6 +583,21 @@ test "a brief answer's note comes before the years left out and the marks" with 
   )
 }
 
+test "every brief line has a warning or a note just when the report does" (heights: helpers.Heights)
+    with scenarios {
+  input = file_of(heights.map(height => Entry.reading(height)))
+  arguments = "- --years 1 --risk 25%"
+  with_tool(() => {
+    full = run_command(arguments, input).stdout
+    brief = run_command("{arguments} --brief --height 2 --height 9", input).stdout
+    expect brief.lines().size == 3
+    for line in brief.lines() {
+      expect line.count("WARNING:") == full.count("WARNING:")
+      expect line.count("Note:") == full.count("Note:")
+    }
+  })
+}
+
 test "a brief answer shows that a flood was lost to a spreadsheet's error" with scenarios {
   check_brief(
     harbour.replace("2007,4.28", "#REF!,4.28"),
@@ -836,6 +851,7 @@ fn check_report(question: Question, seed: u64) {
 
   var brief = question.brief_answer()
   if is_rising { brief.add(brief_warning) }
+  if is_untested { brief.add(brief_note) }
 
   // The readings are in the odd years from 1901 on, and 1900 may have been marked.
   first_year = if input.contains("\n1900,") { 1900 } else { 1901 }
@@ -1020,10 +1036,8 @@ test "the answers for heights agree with a plain model" (seed: u64) with scenari
         + distinct.map(wall => " {question.wall_paragraph(wall)}{caution}").join("")
 
     is_rising = caution.starts_with(" WARNING")
-    var brief = "{question.brief_answer()}{if is_rising { brief_warning } else { "" }}\n"
-    for wall in distinct {
-      brief.add("{question.brief_line(wall)}{if is_rising { caution } else { "" }}\n")
-    }
+    var brief = "{question.brief_answer()}{if is_rising { brief_warning } else { caution }}\n"
+    for wall in distinct { brief.add("{question.brief_line(wall)}{caution}\n") }
 
     expect run_command("{arguments} --brief", input) == CommandResult { stdout: brief }
   })

@@ -15,17 +15,19 @@ fn brief_lines(
   heights: [Height],
   notation: Notation,
 ) -> List<Text> {
+  // These are the cases in which `main_sections` claims the report's warning and its note.
   spec fails_test = trend.measure(record).p_value.is_within(5, 100)
+  spec can_fail_test = trend.measure(record).least_p_value.is_within(5, 100)
   claim result.size == 1 + heights.size
   claim result[0]
     == brief_finding(record, target, notation)
-      + (if fails_test { brief_warning } else { "" })
+      + (if fails_test { brief_warning } else if can_fail_test { "" } else { height_note })
       + left_out_sentence(record)
       + mark_sentences(record)
   claim every i, height in heights {
     result[1 + i]
       == brief_height(height, record, target, notation)
-        + if fails_test { height_warning } else { "" }
+        + if fails_test { height_warning } else if can_fail_test { "" } else { height_note }
   }
 
   is_rising = trend.measure(record).verdict(significance) == :rising
