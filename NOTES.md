@@ -1,8 +1,7 @@
 # Notes
 
 ## Open questions about the spec
-- Should `--brief` keep the trend warning? Its ticket shows none, but doesn't set aside rules 7 and
-  12. So when the trend test fails, every brief line has a warning after its answer.
+None.
 
 ## Rules that must always hold
 1. The odds are exact: each is the share of all orderings of past and future years in which it happens.
@@ -23,7 +22,8 @@
     record and options.
 14. Each brief answer takes one line, however long it is.
 15. A record with a year outside 1000 to 9999 never gets an answer.
-16. A brief answer's first line names the same missing years as the report.
+16. Every brief line has a warning or a note just when the report does, and the first names the same
+    missing years.
 
 ## Other rules
 The owner has settled these:
@@ -53,7 +53,7 @@ The rest are the program's own choices:
 - The length of record needed counts readings, and not calendar years. It's for the highest reading
   of that longer record, which may be above today's.
 - If even a steady rise couldn't fail the trend test, as with three readings, the recommendation
-  says that its assumption couldn't be tested. A brief answer has no such note, on any line.
+  says that its assumption couldn't be tested.
 - A single chance is rounded to the nearest 0.01%, and bounds are rounded outward. Only an
   impossible event is shown as 0%, and only a certain one as 100%. A p-value that's above 5% but
   rounds to it is shown as "just over 5.00%".

@@ -124,7 +124,9 @@ If the trend test fails, every answer is followed by a warning on the same line:
 
     Height 4: MISSES, risk 83.33%. WARNING: The record shows a rising trend, so the real risk may be higher.
 
-Only the report says when a record couldn't be tested for a trend.
+If the record couldn't be tested for a trend, every answer is followed by a note instead:
+
+    Height 4: MEETS, risk 0.00-25.00%. Note: The record couldn't be tested for a rising trend.
 
 The first line then names any years that were left out, and last any `--missing` marks that match no
 year, in the report's words.
@@ -197,7 +199,7 @@ Proved, of a brief answer's lines, before they're joined and printed:
 
 - The first names the same level and risk as the report's recommendation, or else the same lengths.
 - Each height follows in order, with the same risk and verdict as its paragraph.
-- Every line has a warning if the p-value is 5% or less, and none has otherwise.
+- Every line has a warning or a note when the report's recommendation does, and only then.
 - The first has the "Left out" sentence unless every year has a reading, and it's made from the
   years that were found to be missing.
 

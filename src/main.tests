@@ -445,6 +445,7 @@ test "missing years change nothing but the account of the record" with scenarios
 
 const harbour: [u8] = embed "../examples/harbour.csv"
 const harbour_left_out = " Left out: 2 missing years (1998, 2013)."
+const brief_note = " Note: The record couldn't be tested for a rising trend."
 
 fn check_brief(input: [u8], options: Str, lines: Str) {
   with_tool(() => {
@@ -468,11 +469,11 @@ test "a brief answer gives the lowest level that meets the target" with scenario
 
 test "a brief answer gives the length that a short record needs" with scenarios {
   check_brief(harbour, "", "TOO SHORT: 35 readings, needs 180.{harbour_left_out}")
-  check_brief("1990,3.4", "--risk 1%", "TOO SHORT: 1 reading, needs 1,980.")
+  check_brief("1990,3.4", "--risk 1%", "TOO SHORT: 1 reading, needs 1,980.{brief_note}")
   check_brief(
     "2001,3\n2002,9\n2003,9\n2004,7\n",
     "--years 1 --risk 1/5",
-    "TOO SHORT: 4 readings, needs 9, or 4 with no tie for the highest.",
+    "TOO SHORT: 4 readings, needs 9, or 4 with no tie for the highest.{brief_note}",
   )
 }
 
@@ -558,8 +559,6 @@ test "a brief answer warns at a p-value of 5%, and not just over it" with scenar
     expect run_command("- --brief", input).stdout.ends_with("{brief_warning}\n") == is_rising
   })
 }
-
-const brief_note = " Note: The record couldn't be tested for a rising trend."
 
 test "every brief line says that the trend couldn't be tested" with scenarios {
   check_brief(

@@ -8,7 +8,7 @@ pub fn write_brief(record: Record, target: Target, heights: [Height], notation: 
   brief_lines(record, target, heights, notation).join("\n") + "\n"
 }
 
-// Any line may be copied out alone, so each has its own warning.
+// Any line may be copied out alone, so each has its own caution.
 fn brief_lines(
   record: Record,
   target: Target,
@@ -21,22 +21,20 @@ fn brief_lines(
   claim result.size == 1 + heights.size
   claim result[0]
     == brief_finding(record, target, notation)
-      + (if fails_test { brief_warning } else if can_fail_test { "" } else { height_note })
+      + (if fails_test { brief_warning } else if can_fail_test { "" } else { short_note })
       + left_out_sentence(record)
       + mark_sentences(record)
   claim every i, height in heights {
     result[1 + i]
       == brief_height(height, record, target, notation)
-        + if fails_test { height_warning } else if can_fail_test { "" } else { height_note }
+        + if fails_test { height_warning } else if can_fail_test { "" } else { short_note }
   }
 
-  is_rising = trend.measure(record).verdict(significance) == :rising
-  first = brief_finding(record, target, notation) + if is_rising { brief_warning } else { "" }
+  tested = trend.measure(record)
+  first = brief_finding(record, target, notation) + caution(tested, brief_warning)
   var lines: List<Text> = [first + left_out_sentence(record) + mark_sentences(record)]
   for height in heights {
-    lines.push(
-      brief_height(height, record, target, notation) + if is_rising { height_warning } else { "" }
-    )
+    lines.push(brief_height(height, record, target, notation) + caution(tested, height_warning))
   }
 
   lines

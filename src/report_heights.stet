@@ -2,7 +2,7 @@
 part of report
 
 const height_warning = " WARNING: The record shows a rising trend, so the real risk may be higher."
-const height_note = " Note: The record couldn't be tested for a rising trend."
+const short_note = " Note: The record couldn't be tested for a rising trend."
 
 fn heights_section(
   heights: [Height],
@@ -78,12 +78,17 @@ fn answer(height: Height, record: Record, target: Target, tested: Trend) -> Text
       } else if tested.least_p_value.is_within(5, 100) {
         ""
       } else {
-        height_note
+        short_note
       }
 
-  height_finding(height, record, target) + match tested.verdict(significance) {
-    :rising => height_warning
-    :cannot_tell => height_note
+  height_finding(height, record, target) + caution(tested, height_warning)
+}
+
+// What follows an answer that may be read alone. `warning` is for a trend test that fails.
+fn caution(tested: Trend, warning: Str) -> Text {
+  match tested.verdict(significance) {
+    :rising => warning
+    :cannot_tell => short_note
     :no_rise_found => ""
   }
 }
