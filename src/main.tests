@@ -1,6 +1,7 @@
 // These tests run the real main on a simulated machine.
 import random
 import shlex
+import system
 import server/scenarios { CommandResult, run_command }
 import ./helpers
 import ./model { Ratio }
@@ -124,6 +125,28 @@ test "the report names just the marks that match no year" (cells: Spellings, mar
     expect section.lines().all(line => line.size <= 88)
     expect section.replace("\n", " ").cut_text(". ").1 is some(rest)
       and (if rest.starts_with("Left out") { rest.cut_text("). ").1 } else { rest }) == expected
+  })
+}
+
+// The option for a mark with these bytes, which needn't be UTF-8.
+fn missing_option(mark: [u8]) -> Text { shlex.join(["--missing={system.decode_file_name(mark)}"]) }
+
+const en_dash_on_windows: [u8] = [0x96]
+
+test "a mark matches the same bytes in a record that isn't UTF-8" with scenarios {
+  check_brief(
+    concat(["1990,3.4\n1991,", en_dash_on_windows, "\n1992,3.1\n1993,3.6\n"]),
+    "--years 1 --risk 25% {missing_option(en_dash_on_windows)}",
+    "Lowest level that meets the target: 3.6, risk 25.00%.{brief_note} "
+      + "Left out: 1 missing year (1991).",
+  )
+}
+
+test "the mark U+FFFD doesn't match a byte that isn't UTF-8" with scenarios {
+  with_tool(() => {
+    run = run_command("- --missing \u{fffd}", concat(["1990,3.4\n1994,", [0xbd], "\n"]))
+    expect run.exit_code == 1 and run.stdout == ""
+    expect run.stderr.starts_with("highwater: line 2: the reading isn't a number")
   })
 }
 

@@ -70,6 +70,12 @@ echo "TOO SHORT: 35 readings, needs 83,010,348,331,692,982,263. $left_out" | dif
 timeout 20 "$PROGRAM" century.csv --years 1000 --allow 500 --exact --brief $heights > out
 [ "$(wc -l < out)" -eq 21 ] || { echo "expected 21 lines in:"; cat out; exit 1; }
 
+# A real command line can hold a mark that isn't UTF-8, such as an en dash as Windows saves it.
+printf '1990,3.4\n1991,\226\n1992,3.1\n1993,3.6\n' > windows.csv
+"$PROGRAM" windows.csv --years 1 --risk 25% --missing "$(printf '\226')" > out
+expect_text 'Left out: 1 missing year (1991). ODDS'
+expect_text 'meets the target is 3.6.'
+
 if [ -w /dev/full ]; then
   code=0
   "$PROGRAM" "$example" > /dev/full 2> out || code=$?
