@@ -24,6 +24,8 @@ None.
 15. A record with a year outside 1000 to 9999 never gets an answer.
 16. Every brief line has a warning or a note just when the report does, and the first names the same
     missing years.
+17. A reading that isn't a number matches a mark of mine only if they're the same bytes, apart from
+    padding and a cell's quotes, and then always.
 
 ## Other rules
 The owner has settled these:
@@ -65,6 +67,7 @@ The rest are the program's own choices:
 - Marks that match no year are named after any "Left out" sentence, in the order given and without
   their padding. Those that are then spelled alike are named once.
 - Spaces and tabs inside such a mark are kept, and any other control character is escaped, as in `\x0a`.
+  So is a byte that isn't UTF-8, as in `\x{96}`.
 - Capitals count in a mark, so `--missing na` doesn't match a year's `NA`. An empty mark matches an
   empty reading, but not a year that has no line.
 - A `--height` has the same padding as a mark, and is shown without it. The double quotes that a

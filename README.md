@@ -48,7 +48,8 @@ is damaged and stops the command:
   under 2^56 in size.
 - **A year that's marked as missing.** The year has the same limits. Its reading is empty, or `-`,
   `NA`, `N/A` or `NaN` in any mix of capitals, or it matches a `--missing` mark by being spelled
-  alike or equal as a number.
+  alike or equal as a number. "Spelled alike" means the same bytes, apart from padding and a cell's
+  quotes. The record needn't be UTF-8, and no encoding is guessed or converted.
 - **A header,** with only blank lines and comments before it. Its first cell has no digit from 0 to
   9, and its second isn't a number.
 - **A comment,** which begins with `#`. It can't have a line break inside it, such as a lone carriage
@@ -224,6 +225,8 @@ Only tested:
   target, how many more readings are needed, and the words of the warnings and notes.
 - The order of the heights' paragraphs, how each lists the years that exceeded it, and its sentence
   on being higher than the record.
+- That a reading is spelled like a mark just if they're the same bytes. The proofs compare them as
+  text, after any bytes that aren't UTF-8 have been escaped.
 - Reading the command line and `--risk`, and that a correct command line is never refused.
 - Opening the file, the messages for errors, and exit codes 1 and 2.
 - That the library reads a number's digits rightly, and that its order for heights is that of the

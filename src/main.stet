@@ -77,7 +77,7 @@ fn main() -> u8 {
     })
       or any cli.read<Options>(_, _, _, _, _) returned given {
         any io.Reader.read_all(_, _) returned contents {
-          record.parse(contents.utf8_lossy(), given.missing) returns parsed
+          record.parse(system.decode_file_name(contents), given.missing) returns parsed
             and given.target() returns wanted
             and given.heights() returns asked
             and printed
@@ -125,8 +125,9 @@ fn main() -> u8 {
     return report_error(2, "{e}")
   }
 
-  // Only a header or a comment can hold anything but ASCII, so their encoding doesn't matter.
-  history = record.parse(input.utf8_lossy(), options.missing) catch e {
+  // The marks have their bytes escaped in this same way if they aren't UTF-8. It's one to one, so a
+  // reading and a mark are the same text just if they're the same bytes.
+  history = record.parse(system.decode_file_name(input), options.missing) catch e {
     return report_error(1, e.message())
   }
 

@@ -150,6 +150,56 @@ test "the mark U+FFFD doesn't match a byte that isn't UTF-8" with scenarios {
   })
 }
 
+// Bytes that a decoder may confuse, or join to those beside them. U+10FE96 is the escape for 0x96.
+const byte_pieces: List<List<u8>> = [
+  [0x96],
+  [0xbd],
+  [0xe9],
+  [0xe2, 0x80],
+  [0x93],
+  [0xf4, 0x8f, 0xba],
+  copy "\u{fffd}".bytes,
+  copy "\u{2013}".bytes,
+  copy "\u{e9}".bytes,
+  copy "\u{10fe96}".bytes,
+  copy "\u{feff}".bytes,
+  copy "x".bytes,
+]
+
+type Piece = Int where 0 <= it < byte_pieces.size
+type Pieces = List<Piece> where 1 <= it.size <= 3
+
+fn check_match(reading: [u8], mark: [u8]) {
+  for quote in ["", "\""] {
+    input = concat(["1990,3.4\n1991,{quote} ", reading, "{quote}\r\n"])
+    run = run_command("- --brief {missing_option(mark)}", input)
+    if reading == mark {
+      expect run.exit_code == 0 and run.stdout.ends_with(" Left out: 1 missing year (1991).\n")
+    } else {
+      expect run.exit_code == 1 and run.stderr.contains("line 2: the reading isn't a number")
+    }
+  }
+}
+
+test "a reading that isn't a number matches a mark just if they're the same bytes" (
+  first: Pieces,
+  second: Pieces,
+) with scenarios {
+  reading = first.flat_map(piece => byte_pieces[piece])
+  with_tool(() => {
+    check_match(reading, reading)
+    check_match(reading, second.flat_map(piece => byte_pieces[piece]))
+  })
+}
+
+test "no encoding is guessed or converted to match a mark" with scenarios {
+  with_tool(() => {
+    for reading in byte_pieces {
+      for mark in byte_pieces { check_match(reading, mark) }
+    }
+  })
+}
+
 test "a record that's damaged or can't be read gives no report" with scenarios {
   with_tool(() => {
     expect run_command("-", input: "1990,1\n1990,2") == CommandResult {

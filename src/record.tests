@@ -141,7 +141,7 @@ test "each year of a damaged record is a reading or in a gap, or the record is r
 ) {
   var bytes = copy "year,level\n# note\n1990,3.1\n1991,NA\n\"1994\",-2e1\n".bytes
   bytes[Int(position) % bytes.size] = new_byte
-  record = parse(bytes.utf8_lossy()) catch RecordError(_) { return }
+  record = parse(system.decode_file_name(bytes)) catch RecordError(_) { return }
 
   missing = record.gaps().sum(gap => gap.last - gap.first + 1)
   expect record.readings.size + missing == record.last_year - record.first_year + 1
@@ -157,7 +157,7 @@ fn damaged(text: Str, damage: Damage, at: Int, byte: u8) -> Text {
     :delete => _ = bytes.remove(at)
   }
 
-  bytes.utf8_lossy()
+  system.decode_file_name(bytes)
 }
 
 // A line that now begins with # can't be told from one that was commented out.
