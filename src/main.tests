@@ -2,7 +2,7 @@
 import random
 import shlex
 import system
-import server/scenarios { CommandResult, run_command }
+import server/scenarios { CommandResult, run_command, write_file }
 import ./helpers
 import ./model { Ratio }
 
@@ -215,6 +215,17 @@ test "a record that's damaged or can't be read gives no report" with scenarios {
       == CommandResult { exit_code: 1, stderr: "highwater: the record has no readings\n" }
     expect run_command("x")
       == CommandResult { exit_code: 2, stderr: "highwater: \"x\": no such file or folder\n" }
+  })
+}
+
+test "an error in a record names its file" with scenarios {
+  with_tool(() => {
+    write_file("gauges/north.csv", "year,level\n1990,3.4\n1991,3.x\n")
+    expect run_command("gauges/north.csv --brief") == CommandResult {
+      exit_code: 1,
+      stderr: "highwater: \"gauges/north.csv\": line 3: the reading isn't a number, such as 3.42 "
+        + "(leave it empty if it's missing)\n",
+    }
   })
 }
 
