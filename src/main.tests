@@ -229,6 +229,34 @@ test "an error in a record names its file" with scenarios {
   })
 }
 
+// A new kind of mistake won't compile until it has a record here.
+table record_with(mistake: record.Mistake) -> Str {
+  :not_two_cells    => "1990,3,4"
+  :bad_year         => "96,3.4"
+  :bad_reading      => "1990,3.x"
+  :year_second      => "level,year\n3450,1990"
+  :repeated_year    => "1990,1\n1990,2"
+  :break_in_comment => "# new gauge\r1990,3.1"
+}
+
+test "every refused record is named as a missing file is, and standard input isn't" with scenarios {
+  name = each("north", "north quay.csv", "a\"b\\c", "two\nlines", "\u{e9}", "\u{10fe96}")
+  path = shlex.join(["{each("", "./", "gauges/./")}{name}"])
+  with_tool(() => {
+    start = run_command(path).stderr.trim_suffix("no such file or folder\n")
+    expect start.starts_with("highwater: \"") and start.ends_with("\": ")
+
+    for text in ["", "1990,NA"] + record.Mistake.all.map(mistake => record_with(mistake)) {
+      message = run_command("-", text).stderr.trim_prefix("highwater: ")
+      expect message.starts_with("line ") or message == "the record has no readings\n"
+
+      write_file(name, text)
+      write_file("gauges/{name}", text)
+      expect run_command(path) == CommandResult { exit_code: 1, stderr: start + message }
+    }
+  })
+}
+
 test "a number that isn't a calendar year is refused as a year" with scenarios {
   (options, input, line_number) = each(
     (
