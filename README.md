@@ -71,7 +71,10 @@ report names it instead, since it may be mistyped:
 
 The exit code is 0 for any report, a brief answer or the help, 1 for a record that's damaged, is
 empty or has a header that puts `year` second, 2 for a wrong option or a file that can't be read,
-and 3 if the output couldn't be written.
+and 3 if the output couldn't be written. A message with exit code 1 names the file, unless the
+record came from standard input:
+
+    highwater: "gauges/north.csv": line 3: the year isn't a whole number from 1000 to 9999
 
 The trend test is exact at any length, which is slow for a very long record: 200 readings take
 under a second, 500 a few seconds, and 1,000 a minute or more and up to 600 MB. The time also grows

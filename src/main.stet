@@ -56,6 +56,12 @@ fn Options.heights(self) -> List<Height> {
     else fail cli.invalid("highwater", "--height has to be a number, such as 3.42")
 }
 
+// Names the file at the start of a message, as an io.Error does. Standard input has no name.
+fn Options.file_label(self) -> Text {
+  path = @file.path() else return ""
+  "{quoted_line(path.display())}: "
+}
+
 fn report_error(exit_code: u8, message: Str) -> u8 {
   io.report(exit_code, "highwater: {system.unquoted_line(message)}")
 }
@@ -128,7 +134,7 @@ fn main() -> u8 {
   // The marks have their bytes escaped in this same way if they aren't UTF-8. It's one to one, so a
   // reading and a mark are the same text just if they're the same bytes.
   history = record.parse(system.decode_file_name(input), options.missing) catch e {
-    return report_error(1, e.message())
+    return report_error(1, options.file_label() + e.message())
   }
 
   notation: report.Notation = if options.exact { :fraction } else { :percent }
