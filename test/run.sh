@@ -70,6 +70,13 @@ echo "TOO SHORT: 35 readings, needs 83,010,348,331,692,982,263. $left_out" | dif
 timeout 20 "$PROGRAM" century.csv --years 1000 --allow 500 --exact --brief $heights > out
 [ "$(wc -l < out)" -eq 21 ] || { echo "expected 21 lines in:"; cat out; exit 1; }
 
+# A line for every year that's allowed. All but 90 are missing, and one brief line names them.
+awk 'BEGIN { for (y = 1000; y <= 9999; y++) print y "," (y % 100 ? "NA" : 10000 - y) }' > wide.csv
+"$PROGRAM" wide.csv --brief > out
+expect_text 'TOO SHORT: 90 readings, needs 180. Left out: 8,910 missing years (1001 to 1099, 1101 to'
+expect_text ', 9901 to 9999).'
+[ "$(wc -l < out)" -eq 1 ] || { echo "expected 1 line in:"; cat out; exit 1; }
+
 # A real command line can hold a mark that isn't UTF-8, such as an en dash as Windows saves it.
 printf '1990,3.4\n1991,\226\n1992,3.1\n1993,3.6\n' > windows.csv
 "$PROGRAM" windows.csv --years 1 --risk 25% --missing "$(printf '\226')" > out
