@@ -1,7 +1,9 @@
 # Notes
 
 ## Open questions about the spec
-None.
+- Should a line such as `#REF!,4.28` be refused? It's a comment, so its year is named as left out.
+  But if that was the record's first or last year, the record is just shorter, and neither the
+  report nor a brief answer names the year.
 
 ## Rules that must always hold
 1. The odds are exact: each is the share of all orderings of past and future years in which it happens.

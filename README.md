@@ -49,7 +49,7 @@ is damaged and stops the command:
 - **A year that's marked as missing.** The year has the same limits. Its reading is empty, or `-`,
   `NA`, `N/A` or `NaN` in any mix of capitals, or it matches a `--missing` mark by being spelled
   alike or equal as a number. "Spelled alike" means the same bytes, apart from padding and a cell's
-  quotes. The record needn't be UTF-8, and no encoding is guessed or converted.
+  quotes. Those bytes needn't be UTF-8, and no encoding is guessed or converted.
 - **A header,** with only blank lines and comments before it. Its first cell has no digit from 0 to
   9, and its second isn't a number.
 - **A comment,** which begins with `#`. It can't have a line break inside it, such as a lone carriage
