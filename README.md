@@ -4,7 +4,8 @@
 exceedances, and says when the record is too short. It assumes that all orderings of the past and
 future years are equally likely, and fits no curve. Its report has:
 
-- the chance that each recorded level is exceeded once, twice or more, with bounds where readings tie
+- the chance that each recorded level is exceeded exactly or at least so many times, with bounds
+  where readings tie
 - an exact test for a rising trend (one-sided Mann-Kendall, at 5%)
 - the lowest recorded level that meets a risk target, or else the length of record needed, with a
   warning if the trend test fails
@@ -60,6 +61,9 @@ The first three are just two cells of CSV, so a decimal comma is refused, and a 
 double quotes. Those lines, and the file, may begin with a byte-order mark. Padding doesn't count
 around a cell's text, a mark, a comment or a lone comma. It's spaces, tabs, form feeds and, where
 CSV allows them, carriage returns.
+
+The report doesn't list the lines that it skips. A number such as -999 is a real reading unless
+`--missing` names it, since levels can be negative.
 
 The year has to come first. A header whose second cell is just the word `year`, in any mix of
 capitals, stops the command. Swapped columns under any other header, or none, aren't caught.
@@ -244,3 +248,6 @@ Checked at run time: that each chance is between 0 and 1, and that Int arithmeti
 
 Damage that leaves a sound line isn't caught, such as a wrong digit, a line that's lost or has become
 a comment or a header, or one that's cut off anywhere after its comma.
+
+A line such as `#REF!,4.28` is a comment. If that loses the record's first or last year, the record
+is just shorter, and the year isn't named as left out.
