@@ -1,5 +1,5 @@
 import ./chance { Chance }
-import ./helpers { Heights, record_from, record_of }
+import ./helpers { SmallReading, SmallReadings, goal, record_from, record_of }
 
 fn spellings(texts: [Text]) -> Text? { (try parse(texts)).map(height => height.written).join(" ") }
 
@@ -47,7 +47,7 @@ test "a verdict needs every rank to agree, and a risk equal to the target meets 
     (599_999, Verdict.cannot_tell),
     (600_000, Verdict.meets),
   )
-  target = Target { years: 1, allowed: 0, risk: Chance(millionths, 1_000_000) }
+  target = goal(1, "{millionths}/1000000")
   expect Ranks { past: 4, first: 1, last: 3 }.verdict(target) == verdict
 }
 
@@ -57,8 +57,8 @@ type Percent = Int where 1 <= it <= 99
 // This uses no odds. It deals the heights out to past and future years in every way, trusts the
 // wall whenever it MEETS the target, and counts the floods.
 test "someone who trusts a verdict of MEETS is flooded no more often than the target allows" (
-  readings: Heights,
-  extra: (helpers.Height, helpers.Height),
+  readings: SmallReadings,
+  extra: (SmallReading, SmallReading),
   wall: Wall,
   allows_one: Bool,
   percent: Percent,

@@ -1,7 +1,7 @@
 import ./helpers { record_of }
 
-fn ranked(heights: Str) -> Text {
-  list(record_of(heights).readings)
+fn ranked(readings: Str) -> Text {
+  list(record_of(readings).readings)
     .map(level => "{level.reading.written}:{level.first_rank}-{level.last_rank}")
     .join(" ")
 }

@@ -3,8 +3,9 @@ import random
 import shlex
 import system
 import server/scenarios { CommandResult, run_command, write_file }
-import ./helpers
+import ./helpers { SmallReading, SmallReadings, record_line, record_text, unwrapped }
 import ./model { Ratio }
+import ./wording { brief_warning, height_warning, untested_note }
 
 fn with_tool(scene: fn()) {
   scenarios.run(
@@ -137,7 +138,7 @@ test "a mark matches the same bytes in a record that isn't UTF-8" with scenarios
   check_brief(
     concat(["1990,3.4\n1991,", en_dash_on_windows, "\n1992,3.1\n1993,3.6\n"]),
     "--years 1 --risk 25% {missing_option(en_dash_on_windows)}",
-    "Lowest level that meets the target: 3.6, risk 25.00%.{brief_note} "
+    "Lowest level that meets the target: 3.6, risk 25.00%.{untested_note} "
       + "Left out: 1 missing year (1991).",
   )
 }
@@ -557,7 +558,6 @@ test "missing years change nothing but the account of the record" with scenarios
 
 const harbour: [u8] = embed "../examples/harbour.csv"
 const harbour_left_out = " Left out: 2 missing years (1998, 2013)."
-const brief_note = " Note: The record couldn't be tested for a rising trend."
 
 fn check_brief(input: [u8], options: Str, lines: Str) {
   with_tool(() => {
@@ -581,11 +581,11 @@ test "a brief answer gives the lowest level that meets the target" with scenario
 
 test "a brief answer gives the length that a short record needs" with scenarios {
   check_brief(harbour, "", "TOO SHORT: 35 readings, needs 180.{harbour_left_out}")
-  check_brief("1990,3.4", "--risk 1%", "TOO SHORT: 1 reading, needs 1,980.{brief_note}")
+  check_brief("1990,3.4", "--risk 1%", "TOO SHORT: 1 reading, needs 1,980.{untested_note}")
   check_brief(
     "2001,3\n2002,9\n2003,9\n2004,7\n",
     "--years 1 --risk 1/5",
-    "TOO SHORT: 4 readings, needs 9, or 4 with no tie for the highest.{brief_note}",
+    "TOO SHORT: 4 readings, needs 9, or 4 with no tie for the highest.{untested_note}",
   )
 }
 
@@ -639,9 +639,6 @@ test "a brief line is never wrapped" with scenarios {
   )
 }
 
-const brief_warning =
-  " WARNING: The record shows a rising trend, so the assumption behind this answer is in doubt."
-
 test "every brief line warns, just when the trend test fails" with scenarios {
   (options, answer) = each(
     ("--risk 1/4", "Lowest level that meets the target: 5, risk 16.67%."),
@@ -656,17 +653,15 @@ test "every brief line warns, just when the trend test fails" with scenarios {
     expect steady.size == 3 and steady[0] == answer
     expect not steady.any(line => line.contains("WARNING"))
 
-    warning = " WARNING: The record shows a rising trend, so the real risk may be higher."
     expect run_command(arguments, "2001,1\n2002,2\n2003,3\n2004,5\n2005,4\n") == CommandResult {
-      stdout: "{answer}{brief_warning}\n{steady[1]}{warning}\n{steady[2]}{warning}\n",
+      stdout: "{answer}{brief_warning}\n{steady[1]}{height_warning}\n{steady[2]}{height_warning}\n",
     }
   })
 }
 
 test "a brief answer warns at a p-value of 5%, and not just over it" with scenarios {
-  (heights, is_rising) = each(("111222", true), ("4112313234424", false))
-  var input = ""
-  for index, height in heights.char_list() { input.add("{2001 + index},{height}\n") }
+  (readings, is_rising) = each(("1 1 1 2 2 2", true), ("4 1 1 2 3 1 3 2 3 4 4 2 4", false))
+  input = record_text(readings.words().list())
   with_tool(() => {
     expect run_command("- --brief", input).stdout.ends_with("{brief_warning}\n") == is_rising
   })
@@ -677,8 +672,8 @@ test "every brief line says that the trend couldn't be tested" with scenarios {
     "1990,3.1\n1991,3.5\n1992,3.9\n",
     "--years 1 --risk 25% --height 4",
     """
-      Lowest level that meets the target: 3.9, risk 25.00%.{brief_note}
-      Height 4: MEETS, risk 0.00-25.00%.{brief_note}
+      Lowest level that meets the target: 3.9, risk 25.00%.{untested_note}
+      Height 4: MEETS, risk 0.00-25.00%.{untested_note}
       """,
   )
 }
@@ -687,16 +682,16 @@ test "a brief answer's note comes before the years left out and the marks" with 
   check_brief(
     "1990,3.1\n1991,3.5\n1992,\u{2013}\n1993,3.9\n",
     "--years 1 --risk 25% --height 4 --height 3.5 --missing \u{2013} --missing -999",
-    "Lowest level that meets the target: 3.9, risk 25.00%.{brief_note} "
+    "Lowest level that meets the target: 3.9, risk 25.00%.{untested_note} "
       + `Left out: 1 missing year (1992). No year has the --missing mark "-999".`
-      + "\nHeight 4: MEETS, risk 0.00-25.00%.{brief_note}"
-      + "\nHeight 3.5: MISSES, risk 50.00%.{brief_note}",
+      + "\nHeight 4: MEETS, risk 0.00-25.00%.{untested_note}"
+      + "\nHeight 3.5: MISSES, risk 50.00%.{untested_note}",
   )
 }
 
-test "every brief line has a warning or a note just when the report does" (heights: helpers.Heights)
+test "every brief line has a warning or a note just when the report does" (readings: SmallReadings)
     with scenarios {
-  input = file_of(heights.map(height => Entry.reading(height)))
+  input = file_of(readings.map(reading => Entry.reading(reading)))
   arguments = "- --years 1 --risk 25%"
   with_tool(() => {
     full = run_command(arguments, input).stdout
@@ -735,22 +730,21 @@ test "the years left out follow a brief answer's warning, and come before its ma
     "--height 4 --missing 9999",
     "TOO SHORT: 5 readings, needs 180.{brief_warning} Left out: 2 missing years (2012, 2016). "
       + `No year has the --missing mark "9999".`
-      + "\nHeight 4: CAN'T TELL, risk 0.00-80.00%. WARNING: The record shows a rising trend, so the "
-      + "real risk may be higher.",
+      + "\nHeight 4: CAN'T TELL, risk 0.00-80.00%.{height_warning}",
   )
 }
 
 // What a file has for one year.
-type Entry = reading(helpers.Height) | marked | commented_out | no_line
+type Entry = reading(SmallReading) | marked | commented_out | no_line
 type Entries = List<Entry> where it.size <= 12
 
-// The entries are for the years from 2001 on. 2000 has a reading, since a record needs one.
+// The year before the first entry's has a reading, since a record needs one.
 fn file_of(entries: [Entry]) -> Text {
-  var text = "2000,3\n"
+  var text = record_line(-1, "3")
   for index, entry in entries {
     match entry {
-      :reading(height) => text.add("{2001 + index},{height}\n")
-      :marked => text.add("{2001 + index},-999\n")
+      :reading(reading) => text.add(record_line(index, "{reading}"))
+      :marked => text.add(record_line(index, "-999"))
       :commented_out => text.add("#REF!,9\n")
       :no_line => {}
     }
@@ -763,7 +757,7 @@ test "a brief answer's first line names the same missing years as the report" (e
     with scenarios {
   last_named = entries.find_last_where(entry => entry is :reading(_) | :marked) else -1
   is_missing = entries[..last_named + 1].map(entry => entry is not :reading(_))
-  sentence = model.left_out(is_missing, 2001)
+  sentence = model.left_out(is_missing, helpers.first_year)
   arguments = "- --years 1 --risk 25% --height 4 --missing -999"
   with_tool(() => {
     (section, _) = run_command(arguments, file_of(entries)).stdout.cut_text("\nODDS\n")
@@ -795,8 +789,7 @@ test "no line break in an option can split a brief line" with scenarios {
     "TOO SHORT: 4 readings, needs 180.{brief_warning} "
       + `No year has the --missing mark "a\x0ab\x0d\xe2\x80\xa8c". `
       + `No year has the --missing mark "NA".`
-      + "\nHeight 4: MISSES, risk 83.33%. WARNING: The record shows a rising trend, so the real "
-      + "risk may be higher.",
+      + "\nHeight 4: MISSES, risk 83.33%.{height_warning}",
   )
 }
 
@@ -939,7 +932,7 @@ fn check_report(question: Question, seed: u64) {
   run = run_command(arguments, input)
   expect run.exit_code == 0
 
-  printed = run.stdout.words().list().join(" ")
+  printed = unwrapped(run.stdout)
   p_value = model.p_value(heights)
   is_rising = not p_value.is_above(model.ratio(5, 100))
   figure = model.show([p_value], question.is_exact)
@@ -962,7 +955,7 @@ fn check_report(question: Question, seed: u64) {
 
   var brief = question.brief_answer()
   if is_rising { brief.add(brief_warning) }
-  if is_untested { brief.add(brief_note) }
+  if is_untested { brief.add(untested_note) }
 
   // The readings are in the odd years from 1901 on, and 1900 may have been marked.
   first_year = if input.contains("\n1900,") { 1900 } else { 1901 }
@@ -1092,9 +1085,9 @@ fn Question.wall_paragraph(self, wall: Int) -> Text {
 
 fn Question.wall_caution(self) -> Text {
   if not model.p_value(@heights).is_above(model.ratio(5, 100)) {
-    " WARNING: The record shows a rising trend, so the real risk may be higher."
+    height_warning
   } else if model.p_value(@heights.sorted()).is_above(model.ratio(5, 100)) {
-    " Note: The record couldn't be tested for a rising trend."
+    untested_note
   } else {
     ""
   }
@@ -1132,8 +1125,8 @@ test "the answers for heights agree with a plain model" (seed: u64) with scenari
 
   highest = heights.max() else panic("a record has a reading")
   walls = List.filled_by(6, _ => rng.between(-1, highest + 2))
-  var input = "", distinct = List<Int>()
-  for index, height in heights { input.add("{2001 + index},{height}\n") }
+  input = record_text(heights)
+  var distinct = List<Int>()
   for wall in walls { distinct.push_unique(wall) }
 
   arguments = "- --years {years} --allow {question.allowed} --risk {question.percent}% "
@@ -1142,7 +1135,7 @@ test "the answers for heights agree with a plain model" (seed: u64) with scenari
   with_tool(() => {
     run = run_command(arguments, input)
     caution = question.wall_caution()
-    expect run.stdout.words().list().join(" ").cut_text(" as closely as ranks can tell. ").1
+    expect unwrapped(run.stdout).cut_text(" as closely as ranks can tell. ").1
       == question.wall_table(distinct)
         + distinct.map(wall => " {question.wall_paragraph(wall)}{caution}").join("")
 

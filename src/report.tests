@@ -1,9 +1,6 @@
 import ./chance
-import ./helpers { record_of }
-
-fn goal(years: Int, risk: Chance = Chance(1, 10), allowed: Int = 0) -> Target {
-  Target { years, allowed, risk }
-}
+import ./helpers { goal, record_of, unwrapped }
+import ./wording
 
 fn section_with(mark: Str) -> Text { record_section(record.parse("1990,1", [mark])) }
 
@@ -58,8 +55,8 @@ test "a record with no ties has no bounds" {
     """
 }
 
-fn trend_text(heights: Str, notation: Notation) -> Text {
-  trend_section(trend.measure(record_of(heights)), notation)
+fn trend_text(readings: Str, notation: Notation) -> Text {
+  trend_section(trend.measure(record_of(readings)), notation)
 }
 
 expect trend_text("1 2 3 4", :fraction) == """
@@ -99,7 +96,7 @@ test "a reader who compares the printed p-value with 5% comes to the printed ver
   for millionths in 49_800..=50_200 {
     p_value = Chance(millionths, 1_000_000)
     measured = Trend { pairs: trend.Pairs {}, p_value, least_p_value: Chance(1, 1_000_000) }
-    printed = trend_section(measured, notation).words().list().join(" ")
+    printed = unwrapped(trend_section(measured, notation))
 
     (before, _) = printed.cut_text(" rise at least as often.")
     figure = chance.parse(before.words().last() else "") else panic("the p-value is a chance")
@@ -116,7 +113,7 @@ test "the event that the target limits has a column" {
     """)
 }
 
-expect advice_section(record_of("3 9 5 7.0"), goal(2, Chance(1, 4), allowed: 1)) == """
+expect advice_section(record_of("3 9 5 7.0"), goal(2, "1/4", allowed: 1)) == """
   RECOMMENDATION
   Target: at most a 25.00% (1/4) risk of more than 1 exceedance in the next 2 years.
 
@@ -124,13 +121,13 @@ expect advice_section(record_of("3 9 5 7.0"), goal(2, Chance(1, 4), allowed: 1))
 
   """
 
-expect advice_section(record_of("3 9 7 7"), goal(1, Chance(3, 5))).ends_with("""
+expect advice_section(record_of("3 9 7 7"), goal(1, "3/5")).ends_with("""
   The lowest recorded level that meets the target is 7. Its risk is 40.00-60.00% (2/5 to
   3/5), depending on how its 2 tied readings rank.
 
   """)
 
-expect advice_section(record_of("3 9 5 7"), goal(20, Chance(1, 100))) == """
+expect advice_section(record_of("3 9 5 7"), goal(20, "1/100")) == """
   RECOMMENDATION
   Target: at most a 1.00% (1/100) risk of any exceedance in the next 20 years.
 
@@ -140,7 +137,7 @@ expect advice_section(record_of("3 9 5 7"), goal(20, Chance(1, 100))) == """
 
   """
 
-expect advice_section(record_of("3 9 9 7"), goal(1, Chance(1, 5))).ends_with("""
+expect advice_section(record_of("3 9 9 7"), goal(1, "1/5")).ends_with("""
   The record is TOO SHORT to name a level that meets the target. Even its highest, 9, has
   a risk of 20.00-40.00% (1/5 to 2/5), depending on how its 2 tied readings rank. While
   they tie for the highest, the record needs 9 readings, 5 more than it has. With no tie
@@ -149,9 +146,9 @@ expect advice_section(record_of("3 9 9 7"), goal(1, Chance(1, 5))).ends_with("""
   """)
 
 test "either kind of recommendation has the warning, just when the trend test fails" {
-  (risk, finding) = each((Chance(1, 2), "The lowest recorded"), (Chance(1, 100), "TOO SHORT"))
-  (heights, is_rising) = each(("1 2 3 5 4", true), ("2 1 3 5 4", false), ("5 4 3 2 1", false))
-  text = write(record_of(heights), goal(1, risk), [], each(:percent, :fraction))
+  (risk, finding) = each(("1/2", "The lowest recorded"), ("1/100", "TOO SHORT"))
+  (readings, is_rising) = each(("1 2 3 5 4", true), ("2 1 3 5 4", false), ("5 4 3 2 1", false))
+  text = write(record_of(readings), goal(1, risk), [], each(:percent, :fraction))
   expect text.contains(finding)
   expect text.contains("WARNING") == is_rising
   expect not text.contains("Note:")
@@ -198,7 +195,7 @@ fn answer_for(height: Str, readings: Str, target: Target) -> Text {
 }
 
 test "only a height above the highest reading is called higher than the record" {
-  target = goal(1, Chance(1, 5))
+  target = goal(1, "1/5")
   expect answer_for("9.01", "3 9 9 7 1", target).starts_with(
     "9.01 was exceeded by no reading. It's higher than the record, and ranks can't say how much "
       + "safer that makes it. Its risk is 0.00-16.67% (0 to 1/6), so it MEETS the target."
@@ -214,15 +211,13 @@ test "only a height above the highest reading is called higher than the record" 
 }
 
 test "every height's paragraph ends with the caution that the trend test calls for" {
-  warning = " WARNING: The record shows a rising trend, so the real risk may be higher."
-  note = " Note: The record couldn't be tested for a rising trend."
   readings = each("1 2 3 5 4", "1 2 3", "2 1 3 5 4")
-  text = write(record_of(readings), goal(1, Chance(1, 2)), asked("0 2.5 3 99"), :percent)
-  paragraphs = text.split_text("\n\n").map(lines => lines.words().list().join(" "))
+  text = write(record_of(readings), goal(1, "1/2"), asked("0 2.5 3 99"), :percent)
+  paragraphs = text.split_text("\n\n").map(lines => unwrapped(lines))
   for printed in paragraphs.last_items(4) {
     expect printed.contains(" was exceeded by ")
-    expect printed.ends_with(warning) == (readings == "1 2 3 5 4")
-    expect printed.ends_with(note) == (readings == "1 2 3")
+    expect printed.ends_with(wording.height_warning) == (readings == "1 2 3 5 4")
+    expect printed.ends_with(wording.untested_note) == (readings == "1 2 3")
   }
 }
 
@@ -236,7 +231,7 @@ test "the plan is for a height's worst rank" {
 test "the longest period is for a height's worst rank" {
   expect period_sentence(Ranks { past: 9, first: 0, last: 1 }, goal(20))
     == "It's known to meet the target for up to 1 year."
-  expect period_sentence(Ranks { past: 9, first: 0, last: 1 }, goal(20, Chance(999, 1000)))
+  expect period_sentence(Ranks { past: 9, first: 0, last: 1 }, goal(20, "999/1000"))
     == "It's known to meet the target for up to 8,991 years."
   expect period_sentence(Ranks { past: 9, first: 1, last: 2 }, goal(20))
     == "It isn't known to meet the target for any period."

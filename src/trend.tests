@@ -1,42 +1,42 @@
-import ./helpers { Height, Heights, record_from, record_of }
+import ./helpers { SmallReading, SmallReadings, record_from, record_of }
 
-fn verdict_of(heights: Str) -> Verdict { measure(record_of(heights)).verdict(Chance(1, 20)) }
+fn verdict_of(readings: Str) -> Verdict { measure(record_of(readings)).verdict(Chance(1, 20)) }
 
-// Lists every ordering, and doesn't merge those that only swap tied heights.
-fn permutations(heights: [Height]) -> List<List<Height>> {
-  if heights.is_empty() { return [[]] }
+// Lists every ordering, and doesn't merge those that only swap tied readings.
+fn permutations(readings: [SmallReading]) -> List<List<SmallReading>> {
+  if readings.is_empty() { return [[]] }
 
-  var all = List<List<Height>>()
-  for index, last in heights {
-    for rest in permutations(heights[..index] + heights[index + 1..]) { all.push(rest + [last]) }
+  var all = List<List<SmallReading>>()
+  for index, last in readings {
+    for rest in permutations(readings[..index] + readings[index + 1..]) { all.push(rest + [last]) }
   }
 
   all
 }
 
 // Kendall's S, which is the rising pairs minus the falling ones.
-fn score(heights: [Height]) -> Int {
+fn score(readings: [SmallReading]) -> Int {
   var total = 0
-  for j, later in heights {
-    total += heights[..j].sum(earlier => (later - earlier).sign())
+  for j, later in readings {
+    total += readings[..j].sum(earlier => (later - earlier).sign())
   }
 
   total
 }
 
-test "the p-value matches a list of every ordering" (heights: Heights) {
-  scores = permutations(heights).map(ordering => score(ordering))
-  trend = measure(record_from(heights))
-  expect trend.pairs.rising - trend.pairs.falling == score(heights)
+test "the p-value matches a list of every ordering" (readings: SmallReadings) {
+  scores = permutations(readings).map(ordering => score(ordering))
+  trend = measure(record_from(readings))
+  expect trend.pairs.rising - trend.pairs.falling == score(readings)
   expect trend.p_value.fraction()
-    == Chance(scores.count(other => other >= score(heights)), scores.size).fraction()
+    == Chance(scores.count(other => other >= score(readings)), scores.size).fraction()
   expect trend.least_p_value.fraction()
     == Chance(scores.count(other => other == scores.max()), scores.size).fraction()
 }
 
 test "at most 5% of the orderings raise an alarm" {
-  heights: List<Height> = each([1, 2, 3, 4, 5], [1, 2, 2, 4, 4], [3, 3, 3, 3, 3])
-  all = permutations(heights)
+  readings: List<SmallReading> = each([1, 2, 3, 4, 5], [1, 2, 2, 4, 4], [3, 3, 3, 3, 3])
+  all = permutations(readings)
   alarms = all.count(ordering => measure(record_from(ordering)).verdict(Chance(1, 20)) == :rising)
   expect alarms * 20 <= all.size
 }
