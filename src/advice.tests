@@ -1,5 +1,5 @@
-import ./chance { Chance }
-import ./helpers { SmallReading, SmallReadings, goal, record_from, record_of }
+import ./floods { Trial }
+import ./helpers { goal, record_of }
 
 fn advised(readings: Str, target: Target) -> Text {
   match recommend(record_of(readings).readings, target) {
@@ -25,31 +25,14 @@ test "allowing an exceedance lowers the level" {
   expect advised("3 9 5 7", goal(2, "2/5", allowed: 1)) == "5"
 }
 
-type Percent = Int where 1 <= it <= 99
-
-// This uses no odds. It deals the heights out to past and future years in every way, follows the
-// advice each time, and counts the floods. Future years may tie with past ones here.
 test "someone who follows the advice is flooded no more often than the target allows" (
-  readings: SmallReadings,
-  extra: (SmallReading, SmallReading),
-  allows_one: Bool,
-  percent: Percent,
+  trial: Trial,
 ) {
-  all = readings + [extra.0, extra.1]
-  allowed = if allows_one { 1 } else { 0 }
-  target = Target { years: 2, allowed, risk: Chance(percent, 100) }
-  var deals = 0, floods = 0
-  for second in 0..all.size {
-    for first in 0..second {
-      deals += 1
-      past = all[..first] + all[first + 1..second] + all[second + 1..]
-      :use_level(level) = recommend(record_from(past).readings, target) else continue
+  trial.check_floods((past, target) => {
+    :use_level(level) = recommend(past, target) else return none
 
-      wall = level.reading.written.to_int() else panic("the heights are whole numbers")
-      expect past.any(height => height == wall)
-      if [all[first], all[second]].count(height => height > wall) > allowed { floods += 1 }
-    }
-  }
-
-  expect floods * 100 <= percent * deals
+    wall = level.reading.written.to_int() else panic("the readings are whole numbers")
+    expect past.any(reading => reading.written == "{wall}")
+    wall
+  })
 }

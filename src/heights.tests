@@ -1,5 +1,5 @@
-import ./chance { Chance }
-import ./helpers { SmallReading, SmallReadings, goal, record_from, record_of }
+import ./floods { Trial }
+import ./helpers { goal, record_of }
 
 fn spellings(texts: [Text]) -> Text? { (try parse(texts)).map(height => height.written).join(" ") }
 
@@ -19,9 +19,9 @@ test "a height may be just what a reading's number may be" {
   expect (parse(["1", text]) is not none) == is_reading
 }
 
-fn ranked(height: Str) -> (Int, Int) {
-  some([own]) = parse([height]) else panic("the test's height is invalid")
-  ranks = own.ranks(record_of("7 5 9 5.0 5 2").readings)
+fn ranked(written: Str) -> (Int, Int) {
+  some([height]) = parse([written]) else panic("the test's height is invalid")
+  ranks = height.ranks(record_of("7 5 9 5.0 5 2").readings)
   (ranks.first, ranks.last)
 }
 
@@ -52,30 +52,13 @@ test "a verdict needs every rank to agree, and a risk equal to the target meets 
 }
 
 type Wall = Int where -1 <= it <= 8
-type Percent = Int where 1 <= it <= 99
 
-// This uses no odds. It deals the heights out to past and future years in every way, trusts the
-// wall whenever it MEETS the target, and counts the floods.
 test "someone who trusts a verdict of MEETS is flooded no more often than the target allows" (
-  readings: SmallReadings,
-  extra: (SmallReading, SmallReading),
+  trial: Trial,
   wall: Wall,
-  allows_one: Bool,
-  percent: Percent,
 ) {
-  all = readings + [extra.0, extra.1]
-  allowed = if allows_one { 1 } else { 0 }
-  target = Target { years: 2, allowed, risk: Chance(percent, 100) }
-  some([own]) = parse(["{wall}"]) else panic("a wall is a number")
-  var deals = 0, floods = 0
-  for second in 0..all.size {
-    for first in 0..second {
-      deals += 1
-      past = all[..first] + all[first + 1..second] + all[second + 1..]
-      if own.ranks(record_from(past).readings).verdict(target) != :meets { continue }
-      if [all[first], all[second]].count(height => height > wall) > allowed { floods += 1 }
-    }
-  }
-
-  expect floods * 100 <= percent * deals
+  some([height]) = parse(["{wall}"]) else panic("a wall is a number")
+  trial.check_floods((past, target) => {
+    if height.ranks(past).verdict(target) == :meets { wall } else { none }
+  })
 }
