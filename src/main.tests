@@ -1,13 +1,12 @@
 // These tests run the real main on a simulated machine.
-import random
 import shlex
 import system
 import server/scenarios { CommandResult, run_command, write_file }
-import ./helpers { SmallReading, SmallReadings, record_line, record_text, unwrapped }
-import ./model { Ratio }
+import ./helpers { SmallReading, SmallReadings, record_line, record_text }
+import ./model
 import ./wording { brief_warning, height_warning, untested_note }
 
-fn with_tool(scene: fn()) {
+pub fn with_tool(scene: fn()) {
   scenarios.run(
     main,
     autostart: false,
@@ -806,343 +805,5 @@ test "--brief changes no error" with scenarios {
     run = run_command("{arguments} --brief", input)
     expect run.exit_code == exit_code and run.stdout == "" and run.stderr.contains(message)
     expect run == run_command(arguments, input)
-  })
-}
-
-// What a user asks. `percent` is the risk.
-data Question { heights: List<Int>, years: Int, allowed: Int, percent: Int, is_exact: Bool }
-
-// Writes the heights as a file whose lines are out of order, and which has missing years.
-fn untidy_file(heights: [Int], edit rng: random.Rng) -> Text {
-  var lines = List<Text>(), year = 1900
-  for height in heights {
-    if rng.below(6) == 0 {
-      lines.push("{year},{rng.choice(["", "NA", "-999"]) else ""}")
-    }
-
-    year += 2
-    lines.push("{year - 1},{height}")
-  }
-
-  rng.shuffle(edit lines)
-  "year,level\n" + lines.join("\n")
-}
-
-// The chance of an event at each rank that `height` could have.
-fn Question.chances(self, height: Int, times: Int, or_more: Bool) -> List<Ratio> {
-  above = @heights.count(other => other > height)
-  List.filled_by(@heights.count(other => other == height), i => if or_more {
-    model.at_least(@heights.size, @years, above + i + 1, times)
-  } else {
-    model.exactly(@heights.size, @years, above + i + 1, times)
-  })
-}
-
-fn Question.table(self) -> Text {
-  var columns: List<(Int, Bool)> = [(1, false), (2, false), (1, true), (2, true), (3, true)]
-  var text = "Level Rank Once Twice 1 or more 2 or more 3 or more"
-  if @allowed > 2 {
-    columns.push((@allowed + 1, true))
-    text.add(" {@allowed + 1} or more")
-  }
-
-  var above = 0
-  for tie in @heights.sorted().reversed().chunks_by(height => height) {
-    text.add(" {tie[0]} {above + 1}")
-    above += tie.size
-    if tie.size > 1 { text.add("-{above}") }
-    for (times, or_more) in columns {
-      text.add(" {model.show(@chances(tie[0], times, or_more), @is_exact)}")
-    }
-  }
-
-  text
-}
-
-fn Question.is_too_risky(self, chance: Ratio) -> Bool {
-  chance.is_above(model.ratio(@percent, 100))
-}
-
-fn Question.risk(self, height: Int) -> Text {
-  risks = @chances(height, @allowed + 1, true)
-  text = "{model.show(risks, false)} ({model.show(risks, true)})"
-  if risks.size == 1 {
-    text
-  } else {
-    "{text}, depending on how its {risks.size} tied readings rank"
-  }
-}
-
-fn Question.needed(self, rank: Int) -> Int {
-  var needed = rank
-  while @is_too_risky(model.at_least(needed, @years, rank, @allowed + 1)) { needed += 1 }
-  needed
-}
-
-fn Question.length(self, rank: Int) -> Text {
-  needed = @needed(rank)
-  more = needed - @heights.size
-  remark = if more > 0 { "{more.with_commas()} more than it has" } else { "which it has" }
-  "{needed.with_noun("reading")}, {remark}"
-}
-
-fn Question.recommendation(self) -> Text {
-  for height in @heights.sorted() {
-    if not @chances(height, @allowed + 1, true).any(risk => @is_too_risky(risk)) {
-      return "The lowest recorded level that meets the target is {height}. "
-        + "Its risk is {@risk(height)}."
-    }
-  }
-
-  highest = @heights.max() else panic("a record has a reading")
-  tied = @heights.count(height => height == highest)
-  start = "The record is TOO SHORT to name a level that meets the target. "
-    + "Even its highest, {highest}, has a risk of {@risk(highest)}."
-  if tied == 1 {
-    return "{start} The record needs {@length(1)}, for its highest reading by then to meet the "
-      + "target."
-  }
-
-  "{start} While they tie for the highest, the record needs {@length(tied)}. "
-    + "With no tie for the highest, it needs {@length(1)}."
-}
-
-fn Question.brief_answer(self) -> Text {
-  for height in @heights.sorted() {
-    risks = @chances(height, @allowed + 1, true)
-    if not risks.any(risk => @is_too_risky(risk)) {
-      return "Lowest level that meets the target: {height}, risk {model.show(risks, @is_exact)}."
-    }
-  }
-
-  tied = @heights.count(height => height == @heights.max())
-  start = "TOO SHORT: {@heights.size.with_noun("reading")}, needs {@needed(tied).with_commas()}"
-  if tied == 1 { return "{start}." }
-
-  "{start}, or {@needed(1).with_commas()} with no tie for the highest."
-}
-
-// Runs the command with and without --brief, and compares the numbers with the model's.
-fn check_report(question: Question, seed: u64) {
-  var rng = random.new(seed)
-  heights = question.heights
-  arguments = "- --missing -999 --years {question.years} --allow {question.allowed} "
-    + "--risk {question.percent}%{if question.is_exact { " --exact" } else { "" }}"
-  input = untidy_file(heights, edit rng)
-  run = run_command(arguments, input)
-  expect run.exit_code == 0
-
-  printed = unwrapped(run.stdout)
-  p_value = model.p_value(heights)
-  is_rising = not p_value.is_above(model.ratio(5, 100))
-  figure = model.show([p_value], question.is_exact)
-  qualifier = if figure == "5.00%" and not is_rising { "just over " } else { "" }
-  expect printed.starts_with("RECORD {heights.size} readings, ")
-  expect printed.contains(
-    " {question.table()} TREND TEST Pairs of years: {model.pairs(heights, 1)} rising, "
-      + "{model.pairs(heights, -1)} falling, {model.pairs(heights, 0)} tied. Of all orderings of "
-      + "these readings, {qualifier}{figure} rise at least as often. "
-  )
-
-  is_untested = model.p_value(heights.sorted()).is_above(model.ratio(5, 100))
-  expect printed.contains("the test FAILS") == is_rising
-  expect printed.contains("too many ties, to be tested") == is_untested
-  expect printed.contains("the test finds no rising trend") == not (is_rising or is_untested)
-
-  (_, ending) = printed.cut_text(" {question.recommendation()}")
-  expect ending is some(caution) and caution.starts_with(" WARNING: ") == is_rising
-  expect ending is some(caution) and caution.starts_with(" Note: ") == is_untested
-
-  var brief = question.brief_answer()
-  if is_rising { brief.add(brief_warning) }
-  if is_untested { brief.add(untested_note) }
-
-  // The readings are in the odd years from 1901 on, and 1900 may have been marked.
-  first_year = if input.contains("\n1900,") { 1900 } else { 1901 }
-  is_missing = List.filled_by(1900 + 2 * heights.size - first_year, i => (first_year + i) % 2 == 0)
-  brief.add(model.left_out(is_missing, first_year))
-  if not input.contains("-999") { brief.add(` No year has the --missing mark "-999".`) }
-  expect run_command("{arguments} --brief", input) == CommandResult { stdout: "{brief}\n" }
-}
-
-test "the report on a record of a real size agrees with a plain model" (seed: u64) with scenarios {
-  set_time_limit(120s)
-  var rng = random.new(seed)
-
-  // A narrow spread gives long ties, and a drift puts the p-value on either side of 5%.
-  spread = rng.choice([2, 4, 10, 40]) else 1
-  drift = rng.between(-1, 3)
-  heights = List.filled_by(rng.between(35, 45), i => rng.below(spread) + i * drift * spread / 200)
-  years = rng.between(1, 20)
-  question = Question {
-    heights,
-    years,
-    allowed: rng.below(min(years, 5)),
-    percent: rng.between(10, 95),
-    is_exact: rng.below(2) == 0,
-  }
-
-  with_tool(() => check_report(question, seed))
-}
-
-test "a long tie is reported over all of its ranks, wherever it is" with scenarios {
-  heights: List<Int> =
-    each([9, 5, 5, 1, 5, 5], [5, 5, 5, 5, 5, 1], [1, 1, 1, 1, 1, 1, 9], [5, 5, 5, 5])
-  question = Question {
-    heights,
-    years: 3,
-    allowed: 1,
-    percent: each(5, 80),
-    is_exact: each(true, false),
-  }
-
-  with_tool(() => check_report(question, 1))
-}
-
-test "the report agrees with the model on either side of a p-value of 5%" with scenarios {
-  heights: List<Int> = each([1, 1, 1, 2, 2, 2], [4, 1, 1, 2, 3, 1, 3, 2, 3, 4, 4, 2, 4])
-  question = Question { heights, years: 3, allowed: 0, percent: 50, is_exact: each(true, false) }
-  with_tool(() => check_report(question, 1))
-}
-
-// The chance of `times` or more exceedances in `years` years, at each rank that `wall` could have.
-fn Question.wall_chances(self, wall: Int, years: Int, times: Int) -> List<Ratio> {
-  above = @heights.count(height => height > wall)
-  tied = @heights.count(height => height == wall)
-  ranks: List<Int> = if tied == 0 {
-    [above, above + 1]
-  } else {
-    List.filled_by(tied, i => above + i + 1)
-  }
-
-  ranks.map(rank => model.at_least_for_height(@heights.size, years, rank, times))
-}
-
-fn Question.is_safe(self, wall: Int, years: Int, allowed: Int) -> Bool {
-  not @wall_chances(wall, years, allowed + 1).any(risk => @is_too_risky(risk))
-}
-
-fn Question.wall_table(self, walls: [Int]) -> Text {
-  var columns: List<Int> = [1, 2, 3]
-  if @allowed > 2 { columns.push(@allowed + 1) }
-
-  var text = "Height " + columns.map(times => "{times} or more").join(" ")
-  for wall in walls {
-    text.add(" {wall}")
-    for times in columns {
-      text.add(" {model.show(@wall_chances(wall, @years, times), @is_exact)}")
-    }
-  }
-
-  text
-}
-
-// The readings are for the years from 2001 on.
-fn Question.wall_history(self, wall: Int) -> Text {
-  if @heights.all(height => height < wall) {
-    return "no reading. It's higher than the record, and ranks can't say how much safer that makes it."
-  }
-
-  var runs = List<Text>(), year = 2001
-  for run in @heights.chunks_by(height => height > wall) {
-    if run[0] > wall {
-      runs.push(if run.size == 1 { "{year}" } else { "{year} to {year + run.size - 1}" })
-    }
-
-    year += run.size
-  }
-
-  count = @heights.count(height => height > wall)
-  if count == 0 { "no reading." } else { "{count.with_noun("reading")} ({runs.join(", ")})." }
-}
-
-fn Question.wall_paragraph(self, wall: Int) -> Text {
-  risks = @wall_chances(wall, @years, @allowed + 1)
-  too_risky = risks.count(risk => @is_too_risky(risk))
-  verdict = if too_risky == 0 {
-    "it MEETS"
-  } else if too_risky == risks.size {
-    "it MISSES"
-  } else {
-    "the record CAN'T TELL whether it meets"
-  }
-
-  var planned = 0, longest = @allowed
-  while not @is_safe(wall, @years, planned) { planned += 1 }
-  while @is_safe(wall, longest + 1, @allowed) { longest += 1 }
-
-  period = if @years == 1 { "year" } else { "{@years} years" }
-  lasting = if longest == @allowed {
-    "It isn't known to meet the target for any period."
-  } else {
-    "It's known to meet the target for up to {longest.with_noun("year")}."
-  }
-
-  "{wall} was exceeded by {@wall_history(wall)} Its risk is {model.show(risks, false)} "
-    + "({model.show(risks, true)}), so {verdict} the target. At a {@percent}.00% risk, plan for "
-    + "{planned.with_noun("exceedance")} in the next {period}. {lasting}"
-}
-
-fn Question.wall_caution(self) -> Text {
-  if not model.p_value(@heights).is_above(model.ratio(5, 100)) {
-    height_warning
-  } else if model.p_value(@heights.sorted()).is_above(model.ratio(5, 100)) {
-    untested_note
-  } else {
-    ""
-  }
-}
-
-fn Question.brief_line(self, wall: Int) -> Text {
-  risks = @wall_chances(wall, @years, @allowed + 1)
-  verdict = if risks.all(risk => @is_too_risky(risk)) {
-    "MISSES"
-  } else if risks.any(risk => @is_too_risky(risk)) {
-    "CAN'T TELL"
-  } else {
-    "MEETS"
-  }
-
-  "Height {wall}: {verdict}, risk {model.show(risks, @is_exact)}."
-}
-
-test "the answers for heights agree with a plain model" (seed: u64) with scenarios {
-  set_time_limit(120s)
-  var rng = random.new(seed)
-
-  // The readings are even, so an odd wall is never one of them.
-  spread = rng.choice([2, 4, 12]) else 1
-  drift = rng.between(0, 1)
-  heights = List.filled_by(rng.between(1, 12), i => 2 * (rng.below(spread) + i * drift))
-  years = rng.between(1, 15)
-  question = Question {
-    heights,
-    years,
-    allowed: rng.below(min(years, 5)),
-    percent: rng.between(1, 80),
-    is_exact: rng.below(2) == 0,
-  }
-
-  highest = heights.max() else panic("a record has a reading")
-  walls = List.filled_by(6, _ => rng.between(-1, highest + 2))
-  input = record_text(heights)
-  var distinct = List<Int>()
-  for wall in walls { distinct.push_unique(wall) }
-
-  arguments = "- --years {years} --allow {question.allowed} --risk {question.percent}% "
-    + walls.map(wall => "--height {wall}").join(" ")
-    + if question.is_exact { " --exact" } else { "" }
-  with_tool(() => {
-    run = run_command(arguments, input)
-    caution = question.wall_caution()
-    expect unwrapped(run.stdout).cut_text(" as closely as ranks can tell. ").1
-      == question.wall_table(distinct)
-        + distinct.map(wall => " {question.wall_paragraph(wall)}{caution}").join("")
-
-    is_rising = caution.starts_with(" WARNING")
-    var brief = "{question.brief_answer()}{if is_rising { brief_warning } else { caution }}\n"
-    for wall in distinct { brief.add("{question.brief_line(wall)}{caution}\n") }
-
-    expect run_command("{arguments} --brief", input) == CommandResult { stdout: brief }
   })
 }

@@ -1,6 +1,7 @@
-// A slow, plain model of the report's numbers. It shares no code with the program, and works each
-// number out in another way.
+// A slow, plain model of the report and the brief answer. It shares no code with the program, and
+// works each number out in another way.
 import big { Integer }
+import ./wording { height_warning, untested_note }
 
 pub data Ratio { part: Integer, whole: Integer }
 
@@ -140,4 +141,200 @@ pub fn left_out(is_missing: [Bool], first_year: Int) -> Text {
   } else {
     " Left out: {count.with_noun("missing year")} ({runs.join(", ")})."
   }
+}
+
+// What a user asks. `percent` is the risk.
+pub data Question { heights: List<Int>, years: Int, allowed: Int, percent: Int, is_exact: Bool }
+
+// The chance of an event at each rank that `height` could have.
+fn Question.chances(self, height: Int, times: Int, or_more: Bool) -> List<Ratio> {
+  above = @heights.count(other => other > height)
+  List.filled_by(@heights.count(other => other == height), i => if or_more {
+    at_least(@heights.size, @years, above + i + 1, times)
+  } else {
+    exactly(@heights.size, @years, above + i + 1, times)
+  })
+}
+
+pub fn Question.table(self) -> Text {
+  var columns: List<(Int, Bool)> = [(1, false), (2, false), (1, true), (2, true), (3, true)]
+  var text = "Level Rank Once Twice 1 or more 2 or more 3 or more"
+  if @allowed > 2 {
+    columns.push((@allowed + 1, true))
+    text.add(" {@allowed + 1} or more")
+  }
+
+  var above = 0
+  for tie in @heights.sorted().reversed().chunks_by(height => height) {
+    text.add(" {tie[0]} {above + 1}")
+    above += tie.size
+    if tie.size > 1 { text.add("-{above}") }
+    for (times, or_more) in columns {
+      text.add(" {show(@chances(tie[0], times, or_more), @is_exact)}")
+    }
+  }
+
+  text
+}
+
+fn Question.is_too_risky(self, chance: Ratio) -> Bool { chance.is_above(ratio(@percent, 100)) }
+
+fn Question.risk(self, height: Int) -> Text {
+  risks = @chances(height, @allowed + 1, true)
+  text = "{show(risks, false)} ({show(risks, true)})"
+  if risks.size == 1 {
+    text
+  } else {
+    "{text}, depending on how its {risks.size} tied readings rank"
+  }
+}
+
+fn Question.needed(self, rank: Int) -> Int {
+  var needed = rank
+  while @is_too_risky(at_least(needed, @years, rank, @allowed + 1)) { needed += 1 }
+  needed
+}
+
+fn Question.length(self, rank: Int) -> Text {
+  needed = @needed(rank)
+  more = needed - @heights.size
+  remark = if more > 0 { "{more.with_commas()} more than it has" } else { "which it has" }
+  "{needed.with_noun("reading")}, {remark}"
+}
+
+pub fn Question.recommendation(self) -> Text {
+  for height in @heights.sorted() {
+    if not @chances(height, @allowed + 1, true).any(risk => @is_too_risky(risk)) {
+      return "The lowest recorded level that meets the target is {height}. "
+        + "Its risk is {@risk(height)}."
+    }
+  }
+
+  highest = @heights.max() else panic("a record has a reading")
+  tied = @heights.count(height => height == highest)
+  start = "The record is TOO SHORT to name a level that meets the target. "
+    + "Even its highest, {highest}, has a risk of {@risk(highest)}."
+  if tied == 1 {
+    return "{start} The record needs {@length(1)}, for its highest reading by then to meet the "
+      + "target."
+  }
+
+  "{start} While they tie for the highest, the record needs {@length(tied)}. "
+    + "With no tie for the highest, it needs {@length(1)}."
+}
+
+pub fn Question.brief_answer(self) -> Text {
+  for height in @heights.sorted() {
+    risks = @chances(height, @allowed + 1, true)
+    if not risks.any(risk => @is_too_risky(risk)) {
+      return "Lowest level that meets the target: {height}, risk {show(risks, @is_exact)}."
+    }
+  }
+
+  tied = @heights.count(height => height == @heights.max())
+  start = "TOO SHORT: {@heights.size.with_noun("reading")}, needs {@needed(tied).with_commas()}"
+  if tied == 1 { return "{start}." }
+
+  "{start}, or {@needed(1).with_commas()} with no tie for the highest."
+}
+
+// The chance of `times` or more exceedances in `years` years, at each rank that `wall` could have.
+fn Question.wall_chances(self, wall: Int, years: Int, times: Int) -> List<Ratio> {
+  above = @heights.count(height => height > wall)
+  tied = @heights.count(height => height == wall)
+  ranks: List<Int> = if tied == 0 {
+    [above, above + 1]
+  } else {
+    List.filled_by(tied, i => above + i + 1)
+  }
+
+  ranks.map(rank => at_least_for_height(@heights.size, years, rank, times))
+}
+
+fn Question.is_safe(self, wall: Int, years: Int, allowed: Int) -> Bool {
+  not @wall_chances(wall, years, allowed + 1).any(risk => @is_too_risky(risk))
+}
+
+pub fn Question.wall_table(self, walls: [Int]) -> Text {
+  var columns: List<Int> = [1, 2, 3]
+  if @allowed > 2 { columns.push(@allowed + 1) }
+
+  var text = "Height " + columns.map(times => "{times} or more").join(" ")
+  for wall in walls {
+    text.add(" {wall}")
+    for times in columns {
+      text.add(" {show(@wall_chances(wall, @years, times), @is_exact)}")
+    }
+  }
+
+  text
+}
+
+// The readings are for the years from 2001 on.
+fn Question.wall_history(self, wall: Int) -> Text {
+  if @heights.all(height => height < wall) {
+    return "no reading. It's higher than the record, and ranks can't say how much safer that makes it."
+  }
+
+  var runs = List<Text>(), year = 2001
+  for run in @heights.chunks_by(height => height > wall) {
+    if run[0] > wall {
+      runs.push(if run.size == 1 { "{year}" } else { "{year} to {year + run.size - 1}" })
+    }
+
+    year += run.size
+  }
+
+  count = @heights.count(height => height > wall)
+  if count == 0 { "no reading." } else { "{count.with_noun("reading")} ({runs.join(", ")})." }
+}
+
+pub fn Question.wall_paragraph(self, wall: Int) -> Text {
+  risks = @wall_chances(wall, @years, @allowed + 1)
+  too_risky = risks.count(risk => @is_too_risky(risk))
+  verdict = if too_risky == 0 {
+    "it MEETS"
+  } else if too_risky == risks.size {
+    "it MISSES"
+  } else {
+    "the record CAN'T TELL whether it meets"
+  }
+
+  var planned = 0, longest = @allowed
+  while not @is_safe(wall, @years, planned) { planned += 1 }
+  while @is_safe(wall, longest + 1, @allowed) { longest += 1 }
+
+  period = if @years == 1 { "year" } else { "{@years} years" }
+  lasting = if longest == @allowed {
+    "It isn't known to meet the target for any period."
+  } else {
+    "It's known to meet the target for up to {longest.with_noun("year")}."
+  }
+
+  "{wall} was exceeded by {@wall_history(wall)} Its risk is {show(risks, false)} "
+    + "({show(risks, true)}), so {verdict} the target. At a {@percent}.00% risk, plan for "
+    + "{planned.with_noun("exceedance")} in the next {period}. {lasting}"
+}
+
+pub fn Question.wall_caution(self) -> Text {
+  if not p_value(@heights).is_above(ratio(5, 100)) {
+    height_warning
+  } else if p_value(@heights.sorted()).is_above(ratio(5, 100)) {
+    untested_note
+  } else {
+    ""
+  }
+}
+
+pub fn Question.brief_line(self, wall: Int) -> Text {
+  risks = @wall_chances(wall, @years, @allowed + 1)
+  verdict = if risks.all(risk => @is_too_risky(risk)) {
+    "MISSES"
+  } else if risks.any(risk => @is_too_risky(risk)) {
+    "CAN'T TELL"
+  } else {
+    "MEETS"
+  }
+
+  "Height {wall}: {verdict}, risk {show(risks, @is_exact)}."
 }
