@@ -1,15 +1,15 @@
 // A slow, plain model of the report and the brief answer. It shares no code with the program, and
 // works each number out in another way.
 import big { Integer }
-import ./wording { height_warning, untested_note }
+import ./wording { untested_note }
 
 pub data Ratio { part: Integer, whole: Integer }
 
-pub fn ratio(part: Int, whole: Int) -> Ratio {
+fn ratio(part: Int, whole: Int) -> Ratio {
   Ratio { part: Integer.from_int(part), whole: Integer.from_int(whole) }
 }
 
-pub fn Ratio.is_above(self, other: Ratio) -> Bool {
+fn Ratio.is_above(self, other: Ratio) -> Bool {
   @part.mul(other.whole).compare(other.part.mul(@whole)) > 0
 }
 
@@ -17,7 +17,7 @@ fn divide(a: Integer, b: Integer) -> big.Division {
   a.div_rem_floor(b) else panic("the model never divides by 0")
 }
 
-pub fn Ratio.fraction(self) -> Text {
+fn Ratio.fraction(self) -> Text {
   var a = copy @whole, b = copy @part
   while not b.is_zero() { (a, b) = (copy b, divide(a, b).remainder) }
   "{divide(@part, a).quotient}/{divide(@whole, a).quotient}".trim_suffix("/1")
@@ -29,7 +29,7 @@ fn Ratio.hundredths(self, extra: Integer) -> Text {
   "{points / 100}.{(points % 100).zero_pad(2)}"
 }
 
-pub fn Ratio.percent(self) -> Text {
+fn Ratio.percent(self) -> Text {
   if @part.is_zero() { return "0%" }
   if @part == @whole { return "100%" }
 
@@ -63,7 +63,7 @@ fn choose(n: Int, k: Int) -> Integer {
 }
 
 // The chance that `times` future years exceed the reading at `rank`.
-pub fn exactly(past: Int, future: Int, rank: Int, times: Int) -> Ratio {
+fn exactly(past: Int, future: Int, rank: Int, times: Int) -> Ratio {
   below = past - rank
   Ratio {
     part: choose(rank - 1 + times, times).mul(choose(below + future - times, future - times)),
@@ -71,24 +71,22 @@ pub fn exactly(past: Int, future: Int, rank: Int, times: Int) -> Ratio {
   }
 }
 
-pub fn at_least(past: Int, future: Int, rank: Int, times: Int) -> Ratio {
+// A height's rank may also be 0, or the one below the last.
+fn at_least(past: Int, future: Int, rank: Int, times: Int) -> Ratio {
+  if rank == 0 or times > future { return ratio(0, 1) }
+  if rank > past { return ratio(1, 1) }
+
   whole = choose(past + future, future)
   var part = copy whole
   for fewer in 0..times { part = part.sub(exactly(past, future, rank, fewer).part) }
   Ratio { part, whole }
 }
 
-// The same, for a rank that may be 0 or the one below the last.
-pub fn at_least_for_height(past: Int, future: Int, rank: Int, times: Int) -> Ratio {
-  if rank == 0 or times > future { return ratio(0, 1) }
-  if rank > past { ratio(1, 1) } else { at_least(past, future, rank, times) }
-}
-
 // The number of pairs of years whose change has this sign.
-pub fn pairs(heights: [Int], sign: Int) -> Int {
+pub fn pairs(readings: [Int], sign: Int) -> Int {
   var count = 0
-  for j, later in heights {
-    count += heights[..j].count(earlier => (later - earlier).sign() == sign)
+  for j, later in readings {
+    count += readings[..j].count(earlier => (later - earlier).sign() == sign)
   }
 
   count
@@ -96,9 +94,9 @@ pub fn pairs(heights: [Int], sign: Int) -> Int {
 
 // Counts the orderings by their rising pairs, adding each tie above the readings so far. The last
 // year is either one of the tie, which rises from all of those, or one of those.
-pub fn p_value(heights: [Int]) -> Ratio {
+fn p_value(readings: [Int]) -> Ratio {
   var counts: List<Integer> = [Integer.from_int(1)], lower = 0
-  for tie in heights.sorted().chunks_by(height => height) {
+  for tie in readings.sorted().chunks_by(reading => reading) {
     // Item j has the counts for j of the tie among `others` lower readings.
     var mixed = List.filled(tie.size + 1, counts)
     for others in 1..=lower {
@@ -115,7 +113,7 @@ pub fn p_value(heights: [Int]) -> Ratio {
     lower += tie.size
   }
 
-  Ratio { part: sum(counts[pairs(heights, 1)..]), whole: sum(counts) }
+  Ratio { part: sum(counts[pairs(readings, 1)..]), whole: sum(counts) }
 }
 
 fn sum(counts: [Integer]) -> Integer {
@@ -124,10 +122,26 @@ fn sum(counts: [Integer]) -> Integer {
   total
 }
 
-// The sentence on missing years, given whether each year from `first_year` on is missing.
-pub fn left_out(is_missing: [Bool], first_year: Int) -> Text {
+pub data Trend { p_value: Ratio, is_rising: Bool, is_untested: Bool }
+
+pub fn trend(readings: [Int]) -> Trend {
+  observed = p_value(readings)
+  Trend {
+    p_value: observed,
+    is_rising: not observed.is_above(ratio(5, 100)),
+    is_untested: p_value(readings.sorted()).is_above(ratio(5, 100)),
+  }
+}
+
+// What follows a height's paragraph or a brief line, whose warning would be `warning`.
+pub fn Trend.caution(self, warning: Str) -> Text {
+  if @is_rising { warning } else if @is_untested { untested_note } else { "" }
+}
+
+// Counts and lists years, given whether each from `first_year` on is one of them.
+fn list_years(is_listed: [Bool], first_year: Int, noun: Str) -> Text {
   var runs = List<Text>(), year = first_year
-  for run in is_missing.chunks_by(flag => flag) {
+  for run in is_listed.chunks_by(flag => flag) {
     if run[0] {
       runs.push(if run.size == 1 { "{year}" } else { "{year} to {year + run.size - 1}" })
     }
@@ -135,52 +149,69 @@ pub fn left_out(is_missing: [Bool], first_year: Int) -> Text {
     year += run.size
   }
 
-  count = is_missing.count(flag => flag)
-  if count == 0 {
-    ""
-  } else {
-    " Left out: {count.with_noun("missing year")} ({runs.join(", ")})."
-  }
+  "{is_listed.count(flag => flag).with_noun(noun)} ({runs.join(", ")})"
+}
+
+// The sentence on missing years, given whether each year from `first_year` on is missing.
+pub fn left_out(is_missing: [Bool], first_year: Int) -> Text {
+  if not is_missing.has(true) { return "" }
+
+  " Left out: {list_years(is_missing, first_year, "missing year")}."
 }
 
 // What a user asks. `percent` is the risk.
-pub data Question { heights: List<Int>, years: Int, allowed: Int, percent: Int, is_exact: Bool }
+pub data Question { readings: List<Int>, years: Int, allowed: Int, percent: Int, is_exact: Bool }
 
-// The chance of an event at each rank that `height` could have.
+// The chance of an event at each rank that `height` could have, whether or not it's a level.
 fn Question.chances(self, height: Int, times: Int, or_more: Bool) -> List<Ratio> {
-  above = @heights.count(other => other > height)
-  List.filled_by(@heights.count(other => other == height), i => if or_more {
-    at_least(@heights.size, @years, above + i + 1, times)
+  above = @readings.count(reading => reading > height)
+  tied = @readings.count(reading => reading == height)
+  ranks: List<Int> = if tied == 0 {
+    [above, above + 1]
   } else {
-    exactly(@heights.size, @years, above + i + 1, times)
+    List.filled_by(tied, i => above + i + 1)
+  }
+
+  ranks.map(rank => if or_more {
+    at_least(@readings.size, @years, rank, times)
+  } else {
+    exactly(@readings.size, @years, rank, times)
   })
 }
 
-pub fn Question.table(self) -> Text {
-  var columns: List<(Int, Bool)> = [(1, false), (2, false), (1, true), (2, true), (3, true)]
-  var text = "Level Rank Once Twice 1 or more 2 or more 3 or more"
-  if @allowed > 2 {
-    columns.push((@allowed + 1, true))
-    text.add(" {@allowed + 1} or more")
-  }
+fn Question.risks(self, height: Int) -> List<Ratio> { @chances(height, @allowed + 1, true) }
 
-  var above = 0
-  for tie in @heights.sorted().reversed().chunks_by(height => height) {
+fn Question.is_too_risky(self, chance: Ratio) -> Bool { chance.is_above(ratio(@percent, 100)) }
+
+fn Question.meets(self, height: Int) -> Bool { not @risks(height).any(risk => @is_too_risky(risk)) }
+
+fn Question.misses(self, height: Int) -> Bool { @risks(height).all(risk => @is_too_risky(risk)) }
+
+// The numbers of exceedances that have an "or more" column.
+fn Question.columns(self) -> List<Int> {
+  if @allowed > 2 { [1, 2, 3, @allowed + 1] } else { [1, 2, 3] }
+}
+
+fn Question.or_more_headings(self) -> Text { @columns().map(times => "{times} or more").join(" ") }
+
+fn Question.cells(self, height: Int, counts: [Int], or_more: Bool) -> Text {
+  counts.map(times => show(@chances(height, times, or_more), @is_exact)).join(" ")
+}
+
+pub fn Question.odds_table(self) -> Text {
+  var text = "Level Rank Once Twice {@or_more_headings()}", above = 0
+  for tie in @readings.sorted().reversed().chunks_by(reading => reading) {
     text.add(" {tie[0]} {above + 1}")
     above += tie.size
     if tie.size > 1 { text.add("-{above}") }
-    for (times, or_more) in columns {
-      text.add(" {show(@chances(tie[0], times, or_more), @is_exact)}")
-    }
+    text.add(" {@cells(tie[0], [1, 2], false)} {@cells(tie[0], @columns(), true)}")
   }
 
   text
 }
 
-fn Question.is_too_risky(self, chance: Ratio) -> Bool { chance.is_above(ratio(@percent, 100)) }
-
-fn Question.risk(self, height: Int) -> Text {
-  risks = @chances(height, @allowed + 1, true)
+fn Question.level_risk(self, level: Int) -> Text {
+  risks = @risks(level)
   text = "{show(risks, false)} ({show(risks, true)})"
   if risks.size == 1 {
     text
@@ -195,114 +226,76 @@ fn Question.needed(self, rank: Int) -> Int {
   needed
 }
 
-fn Question.length(self, rank: Int) -> Text {
+fn Question.needed_text(self, rank: Int) -> Text {
   needed = @needed(rank)
-  more = needed - @heights.size
+  more = needed - @readings.size
   remark = if more > 0 { "{more.with_commas()} more than it has" } else { "which it has" }
   "{needed.with_noun("reading")}, {remark}"
 }
 
 pub fn Question.recommendation(self) -> Text {
-  for height in @heights.sorted() {
-    if not @chances(height, @allowed + 1, true).any(risk => @is_too_risky(risk)) {
-      return "The lowest recorded level that meets the target is {height}. "
-        + "Its risk is {@risk(height)}."
-    }
+  if @readings.sorted().first_where(reading => @meets(reading)) is some(level) {
+    return "The lowest recorded level that meets the target is {level}. "
+      + "Its risk is {@level_risk(level)}."
   }
 
-  highest = @heights.max() else panic("a record has a reading")
-  tied = @heights.count(height => height == highest)
+  highest = @readings.max() else panic("a record has a reading")
+  tied = @readings.count(reading => reading == highest)
   start = "The record is TOO SHORT to name a level that meets the target. "
-    + "Even its highest, {highest}, has a risk of {@risk(highest)}."
+    + "Even its highest, {highest}, has a risk of {@level_risk(highest)}."
   if tied == 1 {
-    return "{start} The record needs {@length(1)}, for its highest reading by then to meet the "
-      + "target."
+    return "{start} The record needs {@needed_text(1)}, for its highest reading by then to meet "
+      + "the target."
   }
 
-  "{start} While they tie for the highest, the record needs {@length(tied)}. "
-    + "With no tie for the highest, it needs {@length(1)}."
+  "{start} While they tie for the highest, the record needs {@needed_text(tied)}. "
+    + "With no tie for the highest, it needs {@needed_text(1)}."
 }
 
-pub fn Question.brief_answer(self) -> Text {
-  for height in @heights.sorted() {
-    risks = @chances(height, @allowed + 1, true)
-    if not risks.any(risk => @is_too_risky(risk)) {
-      return "Lowest level that meets the target: {height}, risk {show(risks, @is_exact)}."
-    }
+pub fn Question.brief_recommendation(self) -> Text {
+  if @readings.sorted().first_where(reading => @meets(reading)) is some(level) {
+    return "Lowest level that meets the target: {level}, risk {show(@risks(level), @is_exact)}."
   }
 
-  tied = @heights.count(height => height == @heights.max())
-  start = "TOO SHORT: {@heights.size.with_noun("reading")}, needs {@needed(tied).with_commas()}"
+  tied = @readings.count(reading => reading == @readings.max())
+  start = "TOO SHORT: {@readings.size.with_noun("reading")}, needs {@needed(tied).with_commas()}"
   if tied == 1 { return "{start}." }
 
   "{start}, or {@needed(1).with_commas()} with no tie for the highest."
 }
 
-// The chance of `times` or more exceedances in `years` years, at each rank that `wall` could have.
-fn Question.wall_chances(self, wall: Int, years: Int, times: Int) -> List<Ratio> {
-  above = @heights.count(height => height > wall)
-  tied = @heights.count(height => height == wall)
-  ranks: List<Int> = if tied == 0 {
-    [above, above + 1]
+pub fn Question.heights_table(self, heights: [Int]) -> Text {
+  rows = heights.map(height => "{height} {@cells(height, @columns(), true)}")
+  "Height {@or_more_headings()} {rows.join(" ")}"
+}
+
+// The readings are for the years from `first_year` on.
+fn Question.exceeded_by(self, height: Int, first_year: Int) -> Text {
+  if @readings.all(reading => reading < height) {
+    return "no reading. It's higher than the record, and ranks can't say how much safer that "
+      + "makes it."
+  }
+
+  is_higher = @readings.map(reading => reading > height)
+  if is_higher.has(true) {
+    "{list_years(is_higher, first_year, "reading")}."
   } else {
-    List.filled_by(tied, i => above + i + 1)
+    "no reading."
   }
-
-  ranks.map(rank => at_least_for_height(@heights.size, years, rank, times))
 }
 
-fn Question.is_safe(self, wall: Int, years: Int, allowed: Int) -> Bool {
-  not @wall_chances(wall, years, allowed + 1).any(risk => @is_too_risky(risk))
-}
-
-pub fn Question.wall_table(self, walls: [Int]) -> Text {
-  var columns: List<Int> = [1, 2, 3]
-  if @allowed > 2 { columns.push(@allowed + 1) }
-
-  var text = "Height " + columns.map(times => "{times} or more").join(" ")
-  for wall in walls {
-    text.add(" {wall}")
-    for times in columns {
-      text.add(" {show(@wall_chances(wall, @years, times), @is_exact)}")
-    }
-  }
-
-  text
-}
-
-// The readings are for the years from 2001 on.
-fn Question.wall_history(self, wall: Int) -> Text {
-  if @heights.all(height => height < wall) {
-    return "no reading. It's higher than the record, and ranks can't say how much safer that makes it."
-  }
-
-  var runs = List<Text>(), year = 2001
-  for run in @heights.chunks_by(height => height > wall) {
-    if run[0] > wall {
-      runs.push(if run.size == 1 { "{year}" } else { "{year} to {year + run.size - 1}" })
-    }
-
-    year += run.size
-  }
-
-  count = @heights.count(height => height > wall)
-  if count == 0 { "no reading." } else { "{count.with_noun("reading")} ({runs.join(", ")})." }
-}
-
-pub fn Question.wall_paragraph(self, wall: Int) -> Text {
-  risks = @wall_chances(wall, @years, @allowed + 1)
-  too_risky = risks.count(risk => @is_too_risky(risk))
-  verdict = if too_risky == 0 {
+pub fn Question.height_paragraph(self, height: Int, first_year: Int) -> Text {
+  verdict = if @meets(height) {
     "it MEETS"
-  } else if too_risky == risks.size {
+  } else if @misses(height) {
     "it MISSES"
   } else {
     "the record CAN'T TELL whether it meets"
   }
 
   var planned = 0, longest = @allowed
-  while not @is_safe(wall, @years, planned) { planned += 1 }
-  while @is_safe(wall, longest + 1, @allowed) { longest += 1 }
+  while not Question { ..self, allowed: planned }.meets(height) { planned += 1 }
+  while Question { ..self, years: longest + 1 }.meets(height) { longest += 1 }
 
   period = if @years == 1 { "year" } else { "{@years} years" }
   lasting = if longest == @allowed {
@@ -311,30 +304,13 @@ pub fn Question.wall_paragraph(self, wall: Int) -> Text {
     "It's known to meet the target for up to {longest.with_noun("year")}."
   }
 
-  "{wall} was exceeded by {@wall_history(wall)} Its risk is {show(risks, false)} "
+  risks = @risks(height)
+  "{height} was exceeded by {@exceeded_by(height, first_year)} Its risk is {show(risks, false)} "
     + "({show(risks, true)}), so {verdict} the target. At a {@percent}.00% risk, plan for "
     + "{planned.with_noun("exceedance")} in the next {period}. {lasting}"
 }
 
-pub fn Question.wall_caution(self) -> Text {
-  if not p_value(@heights).is_above(ratio(5, 100)) {
-    height_warning
-  } else if p_value(@heights.sorted()).is_above(ratio(5, 100)) {
-    untested_note
-  } else {
-    ""
-  }
-}
-
-pub fn Question.brief_line(self, wall: Int) -> Text {
-  risks = @wall_chances(wall, @years, @allowed + 1)
-  verdict = if risks.all(risk => @is_too_risky(risk)) {
-    "MISSES"
-  } else if risks.any(risk => @is_too_risky(risk)) {
-    "CAN'T TELL"
-  } else {
-    "MEETS"
-  }
-
-  "Height {wall}: {verdict}, risk {show(risks, @is_exact)}."
+pub fn Question.brief_height(self, height: Int) -> Text {
+  verdict = if @meets(height) { "MEETS" } else if @misses(height) { "MISSES" } else { "CAN'T TELL" }
+  "Height {height}: {verdict}, risk {show(@risks(height), @is_exact)}."
 }
