@@ -51,10 +51,12 @@ test "--risk and --allow set the target" with scenarios {
 test "a target that makes no sense is refused" with scenarios {
   (options, message) = each(
     ("--risk 0.1", "--risk has to be a chance, such as 10% or 1/10"),
+    ("--risk 0.5", "--risk has to be a chance, such as 10% or 1/10"),
     ("--risk 101%", "--risk has to be a chance, such as 10% or 1/10"),
     ("--risk 0%", "--risk has to be above 0% and below 100%"),
     ("--risk 1/1", "--risk has to be above 0% and below 100%"),
     ("--allow 20", "--allow has to be less than --years"),
+    ("--years 3 --allow 3", "--allow has to be less than --years"),
   )
   with_tool(() => {
     expect run_command("pier.csv {options}")

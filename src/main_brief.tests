@@ -176,6 +176,17 @@ test "a brief answer shows that a flood was lost to a spreadsheet's error" with 
   )
 }
 
+test "a last year that's lost to a spreadsheet's error just shortens the record" with scenarios {
+  check_brief(
+    "year,level\n1990,3.4\n1991,3.9\n1992,3.1\n1993,3.6\n#REF!,4.28\n",
+    "--years 1 --risk 20% --height 4",
+    """
+      Lowest level that meets the target: 3.9, risk 20.00%.
+      Height 4: MEETS, risk 0.00-20.00%.
+      """,
+  )
+}
+
 test "a brief answer names the years left out between the first and the last allowed"
     with scenarios {
   check_brief(

@@ -33,6 +33,22 @@ test "an error in a record names its file" with scenarios {
   })
 }
 
+test "a repeated year or a lack of readings is found however the cells are spelled" with scenarios {
+  (options, text, message) = each(
+    (
+      "",
+      "year,level\n1990,3.4\n1991,3.1\n01990,NA\n",
+      "line 4: this year is already in the record",
+    ),
+    ("--missing -999", "year,level\n1990,NA\n1991,-999.0\n", "the record has no readings"),
+  )
+  with_tool(() => {
+    write_file("record.csv", text)
+    expect run_command("record.csv {options}")
+      == CommandResult { exit_code: 1, stderr: "highwater: \"record.csv\": {message}\n" }
+  })
+}
+
 // A new kind of mistake won't compile until it has a record here.
 table record_with(mistake: record.Mistake) -> Str {
   :not_two_cells    => "1990,3,4"
