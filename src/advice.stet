@@ -36,21 +36,21 @@ pub fn recommend(readings: [Reading], target: Target) -> Advice {
   claim if result is :too_short(shortfall) {
     every reading in readings {
       not target.is_met(past, worst_rank(readings, reading))
-        and shortfall.highest.last_rank <= worst_rank(readings, reading)
+        and shortfall.highest.ranks.last <= worst_rank(readings, reading)
     }
   }
 
   claim if result is :too_short(shortfall) {
     shortfall.highest.is_in(readings)
       and target.is_shortest(shortfall.needed.value(), 1)
-      and target.is_shortest(shortfall.needed_if_tied.value(), shortfall.highest.last_rank)
+      and target.is_shortest(shortfall.needed_if_tied.value(), shortfall.highest.ranks.last)
   }
 
   ranked = levels.list(readings)
-  safe = ranked.filter(level => target.accepts(Integer.from_int(readings.size), level.last_rank))
-  if safe.max_by(level => level.last_rank) is some(lowest) {
-    prove every rank in 1..=lowest.last_rank { target.is_met(past, rank) } by {
-      target.higher_rank_is_safer(past, rank, lowest.last_rank)
+  safe = ranked.filter(level => target.accepts(Integer.from_int(readings.size), level.ranks.last))
+  if safe.max_by(level => level.ranks.last) is some(lowest) {
+    prove every rank in 1..=lowest.ranks.last { target.is_met(past, rank) } by {
+      target.higher_rank_is_safer(past, rank, lowest.ranks.last)
     }
 
     return :use_level(lowest)
@@ -60,6 +60,6 @@ pub fn recommend(readings: [Reading], target: Target) -> Advice {
   :too_short(Shortfall {
     highest,
     needed: target.shortest_record(1),
-    needed_if_tied: target.shortest_record(highest.last_rank),
+    needed_if_tied: target.shortest_record(highest.ranks.last),
   })
 }

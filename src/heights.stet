@@ -1,12 +1,8 @@
 // The client's own heights, and the ranks that each could have among the readings.
-import big { Integer }
 import decimal
-import ./chance { Bounds }
 import ./levels { best_rank, worst_rank }
-import ./odds { Count }
-import ./orderings
+import ./ranks { Ranks }
 import ./record { Reading, Span, number_in }
-import ./target { Target }
 
 // `written` is the height as the user spelled it, without its padding.
 pub data Height { number: decimal.Unbounded, written: Text }
@@ -85,10 +81,7 @@ pub fn Height.exceeded_in(self, readings: [Reading]) -> List<Span> {
   spans
 }
 
-// The ranks `first..=last` that a height could have among `past` readings. Rank 0 is above them
-// all, and rank past + 1 is below them all. A height's odds depend on nothing else about it.
-pub data Ranks { past: Size, first: Size, last: Size } where first <= last and 1 <= last <= past + 1
-
+// A height's odds depend on nothing else about it.
 pub fn Height.ranks(self, readings: [Reading]) -> Ranks {
   claim result.past == readings.size
   claim every reading in readings {
@@ -123,55 +116,4 @@ pub proof fn higher_never_ranks_lower(higher: Height, lower: Height, readings: [
   require higher.number.compare(lower.number) > 0
   claim higher.ranks(readings).first <= lower.ranks(readings).first
   claim higher.ranks(readings).last <= lower.ranks(readings).last
-}
-
-// Returns the least and the greatest chance of `times` or more exceedances in `years` years.
-pub fn Ranks.bounds(self, years: Count, times: Count) -> Bounds {
-  require times >= 1
-  claim odds.is_share(result.low, orderings.at_least(@past, years, @first, times), @past, years)
-  claim odds.is_share(result.high, orderings.at_least(@past, years, @last, times), @past, years)
-  claim every rank in @first..=@last {
-    result.low.is_within(
-      orderings.at_least(@past, years, rank, times),
-      orderings.total(@past, years),
-    )
-      and result.high.is_at_least(
-        orderings.at_least(@past, years, rank, times),
-        orderings.total(@past, years),
-      )
-  }
-
-  prove every rank in @first..=@last {
-    orderings.at_least(@past, years, @first, times)
-      <= orderings.at_least(@past, years, rank, times)
-      <= orderings.at_least(@past, years, @last, times)
-  } by {
-    orderings.lower_rank_is_exceeded_more(@past, years, @first, rank, times)
-    orderings.lower_rank_is_exceeded_more(@past, years, rank, @last, times)
-  }
-
-  future = Integer.from_int(years)
-  Bounds {
-    low: odds.of_at_least(@past, future, @first, times),
-    high: odds.of_at_least(@past, future, @last, times),
-  }
-}
-
-pub type Verdict = meets | misses | cannot_tell
-
-pub fn Ranks.verdict(self, target: Target) -> Verdict {
-  claim (result == :meets) == every rank in @first..=@last { target.is_met(@past, rank) }
-  claim (result == :misses) == every rank in @first..=@last { not target.is_met(@past, rank) }
-
-  prove every rank in @first..=@last {
-    (if target.is_met(@past, @last) { target.is_met(@past, rank) })
-      and (if target.is_met(@past, rank) { target.is_met(@past, @first) })
-  } by {
-    target.higher_rank_is_safer(@past, rank, @last)
-    target.higher_rank_is_safer(@past, @first, rank)
-  }
-
-  risk = @bounds(target.years, target.allowed + 1)
-  if risk.high.is_at_most(target.risk) { return :meets }
-  if risk.low.is_at_most(target.risk) { :cannot_tell } else { :misses }
 }

@@ -39,18 +39,6 @@ test "any other height lies between two ranks, however near it is to a reading" 
   expect ranked("-10") == (6, 7)
 }
 
-// Next year exceeds rank r of 4 with chance r / 5, so these ranks have a risk of 20% to 60%.
-test "a verdict needs every rank to agree, and a risk equal to the target meets it" {
-  (millionths, verdict) = each(
-    (199_999, Verdict.misses),
-    (200_000, Verdict.cannot_tell),
-    (599_999, Verdict.cannot_tell),
-    (600_000, Verdict.meets),
-  )
-  target = goal(1, "{millionths}/1000000")
-  expect Ranks { past: 4, first: 1, last: 3 }.verdict(target) == verdict
-}
-
 type Wall = Int where -1 <= it <= 8
 
 test "someone who trusts a verdict of MEETS is flooded no more often than the target allows" (

@@ -1,17 +1,18 @@
 // Ranks the readings. This is the last place where their heights matter.
-import ./odds { Rank }
+import ./ranks { Ranks }
 import ./record { Reading }
 
-// A height in the record. Readings that tie are taken to be rounded, so that they hold the ranks
-// `first_rank..=last_rank` in an order that nobody knows.
-pub data Level { reading: Reading, first_rank: Rank, last_rank: Rank } where first_rank <= last_rank
+// A height in the record. Readings that tie are taken to be rounded, so that they hold their ranks
+// in an order that nobody knows.
+pub data Level { reading: Reading, ranks: Ranks }
+  where ranks.first >= 1 and ranks.last <= ranks.past
 
-pub fn Level.tie_size(self) -> Int { @last_rank - @first_rank + 1 }
+pub fn Level.tie_size(self) -> Int { @ranks.last - @ranks.first + 1 }
 
 pub fn Level.is_tied(self) -> Bool {
   claim result == (@tie_size() > 1)
 
-  @first_rank < @last_rank
+  @ranks.first < @ranks.last
 }
 
 // The highest and the lowest place that a reading could have, once its ties are broken.
@@ -26,28 +27,30 @@ pub spec fn worst_rank(readings: [Reading], reading: Reading) -> Int {
 // Whether this is one of the readings, with its true ranks.
 pub spec fn Level.is_in(self, readings: [Reading]) -> Bool {
   readings.has(@reading)
-    and @first_rank == best_rank(readings, @reading)
-    and @last_rank == worst_rank(readings, @reading)
+    and @ranks.past == readings.size
+    and @ranks.first == best_rank(readings, @reading)
+    and @ranks.last == worst_rank(readings, @reading)
 }
 
 fn level_of(readings: [Reading], reading: Reading) -> Level {
-  claim result.reading == reading
-  claim result.first_rank == best_rank(readings, reading)
-  claim result.last_rank == worst_rank(readings, reading)
+  claim result.reading == reading and result.ranks.past == readings.size
+  claim result.ranks.first == best_rank(readings, reading)
+  claim result.ranks.last == worst_rank(readings, reading)
 
   above = readings.count(other => other.height.compare(reading.height) > 0)
   below = readings.count(other => other.height.compare(reading.height) < 0)
-  Level { reading, first_rank: above + 1, last_rank: readings.size - below }
+  ranks = Ranks { past: readings.size, first: above + 1, last: readings.size - below }
+  Level { reading, ranks }
 }
 
 // Returns each height once, from the highest down, by the first of its readings.
 pub fn list(readings: [Reading]) -> List<Level> {
   claim every level in result { level.is_in(readings) }
   claim every reading in readings {
-    any level in result { level.last_rank == worst_rank(readings, reading) }
+    any level in result { level.ranks.last == worst_rank(readings, reading) }
   }
 
-  claim every i in 0..result.size { result[0].last_rank <= result[i].last_rank }
+  claim every i in 0..result.size { result[0].ranks.last <= result[i].ranks.last }
 
   // No height is left out or listed twice, and a tie has a rank for each of its readings.
   claim every reading in readings {
@@ -66,12 +69,12 @@ pub fn list(readings: [Reading]) -> List<Level> {
 
   var levels = readings.map(reading => level_of(readings, reading))
   prove every level in levels { level.is_in(readings) }
-  levels.sort_by(level => level.last_rank)
+  levels.sort_by(level => level.ranks.last)
   prove every level in levels { level.is_in(readings) }
-  levels.dedup_by(level => level.last_rank)
+  levels.dedup_by(level => level.ranks.last)
 
   prove every j in 0..levels.size {
-    every i in 0..j { levels[i].last_rank < levels[j].last_rank }
+    every i in 0..j { levels[i].ranks.last < levels[j].ranks.last }
   }
 
   prove every level in levels { level.is_in(readings) }
@@ -83,7 +86,8 @@ pub fn list(readings: [Reading]) -> List<Level> {
 
   prove every reading in readings {
     every level in levels {
-      (level.last_rank == worst_rank(readings, reading)) == (level.reading.height == reading.height)
+      (level.ranks.last == worst_rank(readings, reading))
+        == (level.reading.height == reading.height)
     }
   } by {
     ranks_follow_heights(readings, level.reading, reading)

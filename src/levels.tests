@@ -2,7 +2,7 @@ import ./helpers { record_of }
 
 fn ranked(readings: Str) -> Text {
   list(record_of(readings).readings)
-    .map(level => "{level.reading.written}:{level.first_rank}-{level.last_rank}")
+    .map(level => "{level.reading.written}:{level.ranks.first}-{level.ranks.last}")
     .join(" ")
 }
 

@@ -1,6 +1,6 @@
 // The odds that future years exceed a past one, if all orderings of the years are equally likely.
 import big { Integer }
-import ./chance { Bounds, Chance }
+import ./chance { Chance }
 import ./orderings
 
 // A number of future years.
@@ -146,7 +146,7 @@ pub spec fn Event.count(self, past: Int, future: Int, rank: Int) -> Int {
   }
 }
 
-fn Event.chance(self, past: Size, future: Count, rank: Rank) -> Chance {
+pub fn Event.chance(self, past: Size, future: Count, rank: Rank) -> Chance {
   require rank <= past
   claim is_share(result, @count(past, future, rank), past, future)
 
@@ -154,78 +154,4 @@ fn Event.chance(self, past: Size, future: Count, rank: Rank) -> Chance {
     :exactly(times) => of_rank(Integer.from_int(past), future, rank, times).exactly
     :at_least(times) => of_rank(Integer.from_int(past), future, rank, times).at_least
   }
-}
-
-// Returns the least and the greatest chance of the event among the ranks `first..=last` of a tie.
-// The chance of an exact number of exceedances can peak in the middle, so every rank is tried.
-pub fn Event.bounds(self, past: Size, future: Count, first: Rank, last: Rank) -> Bounds {
-  require first <= last <= past
-  spec all = orderings.total(past, future)
-  claim every rank in first..=last {
-    result.low.is_within(@count(past, future, rank), all)
-      and result.high.is_at_least(@count(past, future, rank), all)
-  }
-
-  claim any rank in first..=last {
-    is_share(result.low, @count(past, future, rank), past, future)
-  }
-
-  claim any rank in first..=last {
-    is_share(result.high, @count(past, future, rank), past, future)
-  }
-
-  var low = @chance(past, future, first), high = copy low
-  spec var low_rank = first
-  spec var high_rank = first
-  for rank in first + 1..last + 1 {
-    invariant first <= low_rank <= last and first <= high_rank <= last
-    invariant is_share(low, @count(past, future, low_rank), past, future)
-    invariant is_share(high, @count(past, future, high_rank), past, future)
-    invariant every done in first..rank {
-      @count(past, future, low_rank)
-        <= @count(past, future, done)
-        <= @count(past, future, high_rank)
-    }
-
-    next = @chance(past, future, rank)
-    proof shares_compare_as_counts(
-      next,
-      low,
-      @count(past, future, rank),
-      @count(past, future, low_rank),
-      past,
-      future,
-    )
-    proof shares_compare_as_counts(
-      high,
-      next,
-      @count(past, future, high_rank),
-      @count(past, future, rank),
-      past,
-      future,
-    )
-    if next.is_at_most(low) {
-      low = next
-      spec low_rank = rank
-    }
-
-    if high.is_at_most(next) {
-      high = next
-      spec high_rank = rank
-    }
-  }
-
-  Bounds { low, high }
-}
-
-proof fn shares_compare_as_counts(
-  a: Chance,
-  b: Chance,
-  a_count: Int,
-  b_count: Int,
-  past: Int,
-  future: Int,
-) {
-  require is_share(a, a_count, past, future), is_share(b, b_count, past, future)
-  claim a.is_within(b.numerator.value(), b.denominator.value()) == (a_count <= b_count)
 }

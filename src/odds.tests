@@ -63,10 +63,3 @@ test "the odds of any number of exceedances take only a few steps" {
   most = Int.max_value()
   expect or_more(2, most, 2, most) == "2/9223372036854775809"
 }
-
-test "a tie's bounds include a peak at one of its middle ranks" {
-  // Of the 10 orderings, 3, 4 and 3 have exactly one exceedance of ranks 1, 2 and 3.
-  expect Event.exactly(1).bounds(3, 2, 1, 3).fractions() == "3/10 to 2/5"
-  expect Event.at_least(1).bounds(3, 2, 1, 3).fractions() == "2/5 to 9/10"
-  expect Event.at_least(1).bounds(3, 2, 2, 2).fractions() == "7/10"
-}

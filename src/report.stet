@@ -6,10 +6,11 @@ import system
 import unicode
 import ./advice { Shortfall }
 import ./chance { Bounds, Chance }
-import ./heights { Height, Ranks }
+import ./heights { Height }
 import ./levels { Level, best_rank, worst_rank }
-import ./odds { Count, Event }
+import ./odds { Event }
 import ./orderings
+import ./ranks { Ranks }
 import ./record { Reading, Record, Span }
 import ./target { Target }
 import ./trend { Trend }
@@ -194,7 +195,7 @@ fn bounds_at(level: Level, event: Event, record: Record, target: Target) -> Boun
     are_bounds_for(result, level.reading, event, record, target)
   }
 
-  event.bounds(record.readings.size, target.years, level.first_rank, level.last_rank)
+  level.ranks.level_bounds(event, target.years)
 }
 
 fn heading(event: Event) -> Text {
@@ -215,8 +216,8 @@ fn cell(bounds: Bounds, notation: Notation) -> Text {
   }
 }
 
-fn ranks(level: Level) -> Text {
-  if level.is_tied() { "{level.first_rank}-{level.last_rank}" } else { "{level.first_rank}" }
+fn rank_cell(level: Level) -> Text {
+  if level.is_tied() { "{level.ranks.first}-{level.ranks.last}" } else { "{level.ranks.first}" }
 }
 
 fn next_years(years: Int) -> Text {
@@ -226,12 +227,12 @@ fn next_years(years: Int) -> Text {
 fn odds_row(level: Level, record: Record, target: Target, notation: Notation) -> List<Text> {
   spec events = columns(target)
   claim result.size == 2 + events.size
-  claim result[0] == level.reading.written and result[1] == ranks(level)
+  claim result[0] == level.reading.written and result[1] == rank_cell(level)
   claim every i, event in events {
     result[2 + i] == cell(bounds_at(level, event, record, target), notation)
   }
 
-  var row: List<Text> = [level.reading.written, ranks(level)]
+  var row: List<Text> = [level.reading.written, rank_cell(level)]
   for event in columns(target) {
     row.push(cell(bounds_at(level, event, record, target), notation))
   }

@@ -91,7 +91,7 @@ fn brief_height(height: Height, record: Record, target: Target, notation: Notati
 
   claim result
     == "Height {height.written}: {word}, "
-      + "risk {cell(own.bounds(target.years, target.allowed + 1), notation)}."
+      + "risk {cell(own.height_bounds(target.breach(), target.years), notation)}."
 
   possible = height.ranks(record.readings)
   verdict = match possible.verdict(target) {
@@ -100,6 +100,6 @@ fn brief_height(height: Height, record: Record, target: Target, notation: Notati
     :cannot_tell => "CAN'T TELL"
   }
 
-  risk = cell(possible.bounds(target.years, target.allowed + 1), notation)
+  risk = cell(possible.height_bounds(target.breach(), target.years), notation)
   "Height {height.written}: {verdict}, risk {risk}."
 }

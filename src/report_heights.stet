@@ -25,11 +25,13 @@ fn heights_section(
   text
 }
 
-// The numbers of exceedances that have an "or more" column in the table of odds.
-fn or_more_columns(target: Target) -> List<Count> {
-  claim every times: Count { result.has(times) == columns(target).has(:at_least(times)) }
+// The columns of the table of odds that a height has too.
+fn or_more_columns(target: Target) -> List<Event> {
+  claim every event: Event {
+    result.has(event) == (columns(target).has(event) and event is :at_least(_))
+  }
 
-  columns(target).filter_map(event => if event is :at_least(times) { times } else { none })
+  columns(target).filter(event => event is :at_least(_))
 }
 
 // The headings, and then a row for each height.
@@ -39,31 +41,32 @@ fn height_rows(
   target: Target,
   notation: Notation,
 ) -> List<List<Text>> {
-  spec counts = or_more_columns(target)
+  spec events = or_more_columns(target)
   claim result.size == 1 + heights.size
-  claim result[0].size == 1 + counts.size
-  claim every i, times in counts { result[0][1 + i] == heading(:at_least(times)) }
+  claim result[0].size == 1 + events.size
+  claim every i, event in events { result[0][1 + i] == heading(event) }
   claim every i, height in heights {
     result[1 + i] == height_row(height, record, target, notation)
   }
 
   var rows: List<List<Text>> = [["Height"]]
-  for times in or_more_columns(target) { rows[0].push(heading(:at_least(times))) }
+  for event in or_more_columns(target) { rows[0].push(heading(event)) }
   for height in heights { rows.push(height_row(height, record, target, notation)) }
   rows
 }
 
 fn height_row(height: Height, record: Record, target: Target, notation: Notation) -> List<Text> {
-  spec counts = or_more_columns(target)
-  claim result.size == 1 + counts.size and result[0] == height.written
-  claim every i, times in counts {
-    result[1 + i] == cell(height.ranks(record.readings).bounds(target.years, times), notation)
+  spec events = or_more_columns(target)
+  claim result.size == 1 + events.size and result[0] == height.written
+  claim every i, event in events {
+    result[1 + i]
+      == cell(height.ranks(record.readings).height_bounds(event, target.years), notation)
   }
 
   possible = height.ranks(record.readings)
   var row: List<Text> = [height.written]
-  for times in or_more_columns(target) {
-    row.push(cell(possible.bounds(target.years, times), notation))
+  for event in or_more_columns(target) {
+    row.push(cell(possible.height_bounds(event, target.years), notation))
   }
 
   row
@@ -119,7 +122,7 @@ fn history_sentence(height: Height, record: Record) -> Text {
 }
 
 fn risk_sentence(possible: Ranks, target: Target) -> Text {
-  spec risk = possible.bounds(target.years, target.allowed + 1)
+  spec risk = possible.height_bounds(target.breach(), target.years)
   claim result.starts_with("Its risk is {risk.percent()} ({risk.fractions()}), so ")
   claim result.ends_with(
     if every rank in possible.first..=possible.last { target.is_met(possible.past, rank) } {
@@ -139,7 +142,7 @@ fn risk_sentence(possible: Ranks, target: Target) -> Text {
     :cannot_tell => "the record CAN'T TELL whether it meets the target"
   }
 
-  "Its risk is {risk_text(possible.bounds(target.years, target.allowed + 1))}, so {verdict}."
+  "Its risk is {risk_text(possible.height_bounds(target.breach(), target.years))}, so {verdict}."
 }
 
 fn plan_sentence(possible: Ranks, target: Target) -> Text {

@@ -46,7 +46,7 @@ pub spec fn is_share(chance: Chance, sizes: [Int], falls: Int) -> Bool {
 }
 
 pub fn measure(record: Record) -> Trend {
-  spec sizes = levels.list(record.readings).map(level => level.last_rank - level.first_rank + 1)
+  spec sizes = levels.list(record.readings).map(level => level.ranks.last - level.ranks.first + 1)
   claim result.pairs.are_of(record.readings)
   claim is_share(result.p_value, sizes, pairs_with(record.readings, -1))
   claim is_share(result.least_p_value, sizes, 0)
