@@ -27,11 +27,25 @@ pub spec fn Target.is_met(self, past: Int, rank: Int) -> Bool {
   @is_met_with(past, rank, @years, @allowed)
 }
 
+// Call this for a recorded level. `past` is an Integer so that `shortest_record` can try a record
+// of any length. The steps don't grow with that length, but they do with `allowed`.
 pub fn Target.accepts(self, past: Integer, rank: Rank) -> Bool {
   require past.compare(Integer.from_int(rank)) >= 0
   claim result == @is_met(past.value(), rank)
 
   odds.of_rank(past, @years, rank, @allowed + 1).at_least.is_at_most(@risk)
+}
+
+// Whether `rank` would meet the target if it had these `years` and `allowed` in place of its own.
+//
+// Call this in place of `accepts` to search for a height's period or its number of exceedances.
+// Either may be huge, so here the steps grow only with the record's length. `rank` may also be
+// beyond the ends of the record.
+fn Target.accepts_with(self, past: Size, rank: Size, years: Integer, allowed: Count) -> Bool {
+  require rank <= past + 1, years.sign() >= 0
+  claim result == @is_met_with(past, rank, years.value(), allowed)
+
+  odds.of_at_least(past, years, rank, allowed + 1).is_at_most(@risk)
 }
 
 pub spec fn Target.is_shortest(self, past: Int, rank: Int) -> Bool {
@@ -67,14 +81,6 @@ pub fn Target.shortest_record(self, rank: Rank) -> Integer {
   }
 
   enough
-}
-
-// Whether `rank` would meet the target if it had these `years` and `allowed` in place of its own.
-fn Target.accepts_with(self, past: Size, rank: Size, years: Integer, allowed: Count) -> Bool {
-  require rank <= past + 1, years.sign() >= 0
-  claim result == @is_met_with(past, rank, years.value(), allowed)
-
-  odds.of_at_least(past, years, rank, allowed + 1).is_at_most(@risk)
 }
 
 // Returns the fewest exceedances of `rank` for which the chance of more is within the risk.
