@@ -1,5 +1,5 @@
 // Puts the results into words.
-part report_brief, report_heights
+part report/heights_section, report/brief, report/cautions
 
 import big { Integer }
 import system
@@ -17,23 +17,8 @@ import ./trend { Trend }
 
 const page_width = 88
 
-// The trend test fails if no more than this share of the orderings rise as much as the record.
-const significance = Chance(1, 20)
-
 // How the odds are shown.
 pub type Notation = percent | fraction
-
-const trend_warning = """
-  WARNING: The record shows a rising trend, so the assumption behind this recommendation,
-  that all orderings of the years are equally likely, is in doubt. The real risk may be
-  higher, and a longer record may not help.
-
-  """
-
-const untested_note = """
-  Note: This assumes that there's no rising trend, which this record couldn't be tested for.
-
-  """
 
 pub fn write(record: Record, target: Target, heights: [Height], notation: Notation) -> Text {
   spec tested = trend.measure(record)
@@ -46,7 +31,7 @@ pub fn write(record: Record, target: Target, heights: [Height], notation: Notati
 
   // Advice is never given without a caution if the water has never once been lower than before.
   claim if trend.pairs_with(record.readings, -1) == 0 {
-    usual.ends_with(trend_warning) or usual.ends_with(untested_note)
+    usual.ends_with(recommendation_warning) or usual.ends_with(recommendation_untested_note)
   }
 
   measured = trend.measure(record)
@@ -62,29 +47,16 @@ fn main_sections(record: Record, target: Target, tested: Trend, notation: Notati
   claim result.contains(odds_section(record, target, notation))
   claim result.contains(trend_section(tested, notation))
   claim result.contains(advice_section(record, target))
-  claim if tested.p_value.is_within(5, 100) { result.ends_with(trend_warning) }
-
-  // Otherwise nothing follows the advice, unless the test couldn't have failed.
-  claim if not tested.p_value.is_within(5, 100) {
-    if tested.least_p_value.is_within(5, 100) {
-      result.ends_with(advice_section(record, target))
-    } else {
-      result.ends_with(untested_note)
-    }
-  }
+  claim result.ends_with(advice_section(record, target) + caution_due(tested, :recommendation))
 
   sections = [
     record_section(record),
     odds_section(record, target, notation),
     trend_section(tested, notation),
     advice_section(record, target),
-  ].join("\n")
+  ]
 
-  match tested.verdict(significance) {
-    :rising => sections + "\n" + trend_warning
-    :cannot_tell => sections + "\n" + untested_note
-    :no_rise_found => sections
-  }
+  sections.join("\n") + caution(tested, :recommendation)
 }
 
 // Splits at each space that has no other beside it.

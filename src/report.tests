@@ -154,7 +154,9 @@ test "either kind of recommendation has the warning, just when the trend test fa
   expect not text.contains("Note:")
 }
 
-expect write(record_of("1 2 3"), goal(1), [], :percent).ends_with(untested_note)
+expect write(record_of("1 2 3"), goal(1), [], :percent).ends_with(
+  "\n\nNote: This assumes that there's no rising trend, which this record couldn't be tested for.\n"
+)
 
 fn asked(spellings: Str) -> List<Height> {
   heights.parse(spellings.words().map(word => "{word}"))

@@ -1,9 +1,6 @@
 // The report's section on the client's own heights.
 part of report
 
-const height_warning = " WARNING: The record shows a rising trend, so the real risk may be higher."
-const short_note = " Note: The record couldn't be tested for a rising trend."
-
 fn heights_section(
   heights: [Height],
   record: Record,
@@ -72,28 +69,10 @@ fn height_row(height: Height, record: Record, target: Target, notation: Notation
   row
 }
 
-// A client may be sent this alone, so it has its own caution.
 fn answer(height: Height, record: Record, target: Target, tested: Trend) -> Text {
-  claim result
-    == height_finding(height, record, target)
-      + if tested.p_value.is_within(5, 100) {
-        height_warning
-      } else if tested.least_p_value.is_within(5, 100) {
-        ""
-      } else {
-        short_note
-      }
+  claim result == height_finding(height, record, target) + caution_due(tested, :height)
 
-  height_finding(height, record, target) + caution(tested, height_warning)
-}
-
-// What follows an answer that may be read alone. `warning` is for a trend test that fails.
-fn caution(tested: Trend, warning: Str) -> Text {
-  match tested.verdict(significance) {
-    :rising => warning
-    :cannot_tell => short_note
-    :no_rise_found => ""
-  }
+  height_finding(height, record, target) + caution(tested, :height)
 }
 
 fn height_finding(height: Height, record: Record, target: Target) -> Text {

@@ -1,40 +1,33 @@
 // The brief answer, which takes the report's place. Its lines are never wrapped.
 part of report
 
-const brief_warning =
-  " WARNING: The record shows a rising trend, so the assumption behind this answer is in doubt."
-
 pub fn write_brief(record: Record, target: Target, heights: [Height], notation: Notation) -> Text {
   brief_lines(record, target, heights, notation).join("\n") + "\n"
 }
 
-// Any line may be copied out alone, so each has its own caution.
 fn brief_lines(
   record: Record,
   target: Target,
   heights: [Height],
   notation: Notation,
 ) -> List<Text> {
-  // These are the cases in which `main_sections` claims the report's warning and its note.
-  spec fails_test = trend.measure(record).p_value.is_within(5, 100)
-  spec can_fail_test = trend.measure(record).least_p_value.is_within(5, 100)
   claim result.size == 1 + heights.size
   claim result[0]
     == brief_finding(record, target, notation)
-      + (if fails_test { brief_warning } else if can_fail_test { "" } else { short_note })
+      + caution_due(trend.measure(record), :brief_recommendation)
       + left_out_sentence(record)
       + mark_sentences(record)
   claim every i, height in heights {
     result[1 + i]
       == brief_height(height, record, target, notation)
-        + if fails_test { height_warning } else if can_fail_test { "" } else { short_note }
+        + caution_due(trend.measure(record), :height)
   }
 
   tested = trend.measure(record)
-  first = brief_finding(record, target, notation) + caution(tested, brief_warning)
+  first = brief_finding(record, target, notation) + caution(tested, :brief_recommendation)
   var lines: List<Text> = [first + left_out_sentence(record) + mark_sentences(record)]
   for height in heights {
-    lines.push(brief_height(height, record, target, notation) + caution(tested, height_warning))
+    lines.push(brief_height(height, record, target, notation) + caution(tested, :height))
   }
 
   lines
