@@ -21,12 +21,12 @@ const page_width = 88
 pub type Notation = percent | fraction
 
 pub fn write(record: Record, target: Target, heights: [Height], notation: Notation) -> Text {
-  spec tested = trend.measure(record)
-  spec usual = main_sections(record, target, tested, notation)
+  spec usual = main_sections(record, target, trend.measure(record), notation)
   claim if heights.is_empty() {
     result == usual
   } else {
-    result == usual + "\n" + heights_section(heights, record, target, tested, notation)
+    result
+      == usual + "\n" + heights_section(record, target, heights, trend.measure(record), notation)
   }
 
   // Advice is never given without a caution if the water has never once been lower than before.
@@ -38,25 +38,25 @@ pub fn write(record: Record, target: Target, heights: [Height], notation: Notati
   sections = main_sections(record, target, measured, notation)
   if heights.is_empty() { return sections }
 
-  sections + "\n" + heights_section(heights, record, target, measured, notation)
+  sections + "\n" + heights_section(record, target, heights, measured, notation)
 }
 
-// The recommendation comes last, where a terminal leaves it in view.
-fn main_sections(record: Record, target: Target, tested: Trend, notation: Notation) -> Text {
+// The sections that every report has. Only the section on heights may follow them.
+fn main_sections(record: Record, target: Target, measured: Trend, notation: Notation) -> Text {
   claim result.starts_with(record_section(record))
   claim result.contains(odds_section(record, target, notation))
-  claim result.contains(trend_section(tested, notation))
+  claim result.contains(trend_section(measured, notation))
   claim result.contains(advice_section(record, target))
-  claim result.ends_with(advice_section(record, target) + caution_due(tested, :recommendation))
+  claim result.ends_with(advice_section(record, target) + caution_due(measured, :recommendation))
 
   sections = [
     record_section(record),
     odds_section(record, target, notation),
-    trend_section(tested, notation),
+    trend_section(measured, notation),
     advice_section(record, target),
   ]
 
-  sections.join("\n") + caution(tested, :recommendation)
+  sections.join("\n") + caution(measured, :recommendation)
 }
 
 // Splits at each space that has no other beside it.
@@ -87,19 +87,19 @@ fn paragraph(text: Str) -> Text {
   lines.join("\n") + "\n"
 }
 
-fn span(first: Int, last: Int) -> Text {
+fn year_range_text(first: Int, last: Int) -> Text {
   if first == last { "{first}" } else { "{first} to {last}" }
 }
 
 // As in "3 readings (1993, 2007 to 2008)".
 fn count_and_years(spans: [Span], noun: Str) -> Text {
   count = spans.sum(run => run.last - run.first + 1)
-  "{count.with_noun(noun)} ({spans.map(run => span(run.first, run.last)).join(", ")})"
+  "{count.with_noun(noun)} ({spans.map(run => year_range_text(run.first, run.last)).join(", ")})"
 }
 
 fn record_section(record: Record) -> Text {
   var text = "{record.readings.size.with_noun("reading")}, "
-  text.add("{span(record.first_year, record.last_year)}.")
+  text.add("{year_range_text(record.first_year, record.last_year)}.")
   "RECORD\n" + paragraph(text + left_out_sentence(record) + mark_sentences(record))
 }
 
@@ -270,7 +270,7 @@ fn trend_section(measured: Trend, notation: Notation) -> Text {
 }
 
 fn advice_section(record: Record, target: Target) -> Text {
-  claim result.ends_with(paragraph(finding(record, target)))
+  claim result.ends_with(paragraph(recommendation_text(record, target)))
 
   breach = if target.allowed == 0 {
     "any exceedance"
@@ -281,38 +281,38 @@ fn advice_section(record: Record, target: Target) -> Text {
   goal = "Target: at most a {target.risk.percent()} ({target.risk.fraction()}) risk of {breach} "
     + "in {next_years(target.years)}."
 
-  "RECOMMENDATION\n{paragraph(goal)}\n{paragraph(finding(record, target))}"
+  "RECOMMENDATION\n{paragraph(goal)}\n{paragraph(recommendation_text(record, target))}"
 }
 
-fn finding(record: Record, target: Target) -> Text {
+fn recommendation_text(record: Record, target: Target) -> Text {
   spec chosen = advice.recommend(record.readings, target)
   claim if chosen is :use_level(level) {
     result.starts_with(
       "The lowest recorded level that meets the target is {level.reading.written}. "
-    ) and result.ends_with(" {risk_at(level, record, target)}.")
+    ) and result.ends_with(" {level_risk_text(level, record, target)}.")
   }
 
   claim if chosen is :too_short(shortfall) {
     result.starts_with("The record is TOO SHORT")
-      and result.contains(risk_at(shortfall.highest, record, target))
-      and result.ends_with(length_needed(shortfall, record.readings.size))
+      and result.contains(level_risk_text(shortfall.highest, record, target))
+      and result.ends_with(shortfall_sentences(shortfall, record.readings.size))
   }
 
   match advice.recommend(record.readings, target) {
     :use_level(level) =>
       "The lowest recorded level that meets the target is {level.reading.written}. "
-        + "Its risk is {risk_at(level, record, target)}."
+        + "Its risk is {level_risk_text(level, record, target)}."
     :too_short(shortfall) => "The record is TOO SHORT to name a level that meets the target. "
       + "Even its highest, {shortfall.highest.reading.written}, has a risk of "
-      + "{risk_at(shortfall.highest, record, target)}. "
-      + length_needed(shortfall, record.readings.size)
+      + "{level_risk_text(shortfall.highest, record, target)}. "
+      + shortfall_sentences(shortfall, record.readings.size)
   }
 }
 
 // This always gives the fraction, since a rounded risk can look equal to a target that it misses.
 fn risk_text(bounds: Bounds) -> Text { "{bounds.percent()} ({bounds.fractions()})" }
 
-fn risk_at(level: Level, record: Record, target: Target) -> Text {
+fn level_risk_text(level: Level, record: Record, target: Target) -> Text {
   spec of_breach = bounds_at(level, target.breach(), record, target)
   claim result.starts_with("{of_breach.percent()} ({of_breach.fractions()})")
 
@@ -322,24 +322,27 @@ fn risk_at(level: Level, record: Record, target: Target) -> Text {
   "{risk}, depending on how its {level.tie_size()} tied readings rank"
 }
 
-fn length_needed(shortfall: Shortfall, past: Int) -> Text {
-  claim result.contains("needs {length(shortfall.needed, past)}")
+fn shortfall_sentences(shortfall: Shortfall, past: Int) -> Text {
+  claim result.contains("needs {readings_needed_text(shortfall.needed, past)}")
   claim if shortfall.highest.is_tied() {
     result.starts_with(
-      "While they tie for the highest, the record needs {length(shortfall.needed_if_tied, past)}"
+      "While they tie for the highest, the record needs "
+        + readings_needed_text(shortfall.needed_if_tied, past)
     )
   }
 
+  untied = readings_needed_text(shortfall.needed, past)
   if not shortfall.highest.is_tied() {
-    return "The record needs {length(shortfall.needed, past)}, for its highest reading by then "
-      + "to meet the target."
+    return "The record needs {untied}, for its highest reading by then to meet the target."
   }
 
-  "While they tie for the highest, the record needs {length(shortfall.needed_if_tied, past)}. "
-    + "With no tie for the highest, it needs {length(shortfall.needed, past)}."
+  tied = readings_needed_text(shortfall.needed_if_tied, past)
+  "While they tie for the highest, the record needs {tied}. "
+    + "With no tie for the highest, it needs {untied}."
 }
 
-fn length(needed: Integer, past: Int) -> Text {
+// As in "180 readings, 145 more than it has".
+fn readings_needed_text(needed: Integer, past: Int) -> Text {
   claim result.starts_with("{needed.decimal().with_commas()} reading")
 
   more = needed.sub_int(past)

@@ -165,7 +165,7 @@ fn asked(spellings: Str) -> List<Height> {
 
 // The ranks of 2.5 are as in the table of levels above.
 test "the table of heights has a row for each, in the order given" {
-  rows = height_rows(asked("2.500 4 3 -1"), record_of("2.5 3.1 1.9 2.50"), goal(2), :fraction)
+  rows = height_rows(record_of("2.5 3.1 1.9 2.50"), goal(2), asked("2.500 4 3 -1"), :fraction)
   expect aligned(rows) == """
     Height   1 or more    2 or more  3 or more
      2.500  3/5 to 4/5   1/5 to 2/5          0
@@ -177,7 +177,7 @@ test "the table of heights has a row for each, in the order given" {
 }
 
 test "the table of heights has the column that the target limits" {
-  expect aligned(height_rows(asked("1 2"), record_of("1"), goal(9, allowed: 4), :percent)) == """
+  expect aligned(height_rows(record_of("1"), goal(9, allowed: 4), asked("1 2"), :percent)) == """
     Height    1 or more    2 or more    3 or more    5 or more
          1       90.00%       80.00%       70.00%       50.00%
          2  0.00-90.00%  0.00-80.00%  0.00-70.00%  0.00-50.00%
@@ -191,22 +191,22 @@ test "the years above a height run on until one is missing, lower or equal" {
     == "5 was exceeded by 7 readings (1000 to 1002, 1004, 1006, 9998 to 9999)."
 }
 
-fn answer_for(height: Str, readings: Str, target: Target) -> Text {
+fn paragraph_for(height: Str, readings: Str, target: Target) -> Text {
   history = record_of(readings)
-  answer(asked(height)[0], history, target, trend.measure(history))
+  height_paragraph_text(asked(height)[0], history, target, trend.measure(history))
 }
 
 test "only a height above the highest reading is called higher than the record" {
   target = goal(1, "1/5")
-  expect answer_for("9.01", "3 9 9 7 1", target).starts_with(
+  expect paragraph_for("9.01", "3 9 9 7 1", target).starts_with(
     "9.01 was exceeded by no reading. It's higher than the record, and ranks can't say how much "
       + "safer that makes it. Its risk is 0.00-16.67% (0 to 1/6), so it MEETS the target."
   )
-  expect answer_for("9.0", "3 9 9 7 1", target).starts_with(
+  expect paragraph_for("9.0", "3 9 9 7 1", target).starts_with(
     "9.0 was exceeded by no reading. Its risk is 16.66-33.34% (1/6 to 1/3), so the record "
       + "CAN'T TELL whether it meets the target."
   )
-  expect answer_for("8", "3 9 9 7 1", target).starts_with(
+  expect paragraph_for("8", "3 9 9 7 1", target).starts_with(
     "8 was exceeded by 2 readings (2002 to 2003). Its risk is 33.33-50.00% (1/3 to 1/2), so it "
       + "MISSES the target."
   )

@@ -26,11 +26,11 @@ fn score(readings: [SmallReading]) -> Int {
 
 test "the p-value matches a list of every ordering" (readings: SmallReadings) {
   scores = permutations(readings).map(ordering => score(ordering))
-  trend = measure(record_from(readings))
-  expect trend.pairs.rising - trend.pairs.falling == score(readings)
-  expect trend.p_value.fraction()
+  measured = measure(record_from(readings))
+  expect measured.pairs.rising - measured.pairs.falling == score(readings)
+  expect measured.p_value.fraction()
     == Chance(scores.count(other => other >= score(readings)), scores.size).fraction()
-  expect trend.least_p_value.fraction()
+  expect measured.least_p_value.fraction()
     == Chance(scores.count(other => other == scores.max()), scores.size).fraction()
 }
 

@@ -13,7 +13,7 @@ fn brief_lines(
 ) -> List<Text> {
   claim result.size == 1 + heights.size
   claim result[0]
-    == brief_finding(record, target, notation)
+    == brief_recommendation(record, target, notation)
       + caution_due(trend.measure(record), :brief_recommendation)
       + left_out_sentence(record)
       + mark_sentences(record)
@@ -23,18 +23,18 @@ fn brief_lines(
         + caution_due(trend.measure(record), :height)
   }
 
-  tested = trend.measure(record)
-  first = brief_finding(record, target, notation) + caution(tested, :brief_recommendation)
+  measured = trend.measure(record)
+  first = brief_recommendation(record, target, notation) + caution(measured, :brief_recommendation)
   var lines: List<Text> = [first + left_out_sentence(record) + mark_sentences(record)]
   for height in heights {
-    lines.push(brief_height(height, record, target, notation) + caution(tested, :height))
+    lines.push(brief_height(height, record, target, notation) + caution(measured, :height))
   }
 
   lines
 }
 
-fn brief_finding(record: Record, target: Target, notation: Notation) -> Text {
-  // The level, its risk and the lengths are those that the claims on `finding` name.
+fn brief_recommendation(record: Record, target: Target, notation: Notation) -> Text {
+  // The level, its risk and the lengths are those that the claims on `recommendation_text` name.
   spec chosen = advice.recommend(record.readings, target)
   claim if chosen is :use_level(level) {
     result
@@ -72,27 +72,31 @@ fn brief_lengths(shortfall: Shortfall) -> Text {
 }
 
 fn brief_height(height: Height, record: Record, target: Target, notation: Notation) -> Text {
+  claim result
+    == "Height {height.written}: {brief_verdict(height.ranks(record.readings), target, notation)}."
+
+  "Height {height.written}: {brief_verdict(height.ranks(record.readings), target, notation)}."
+}
+
+// As in "MEETS, risk 0.00-4.35%".
+fn brief_verdict(ranks: Ranks, target: Target, notation: Notation) -> Text {
   // The risk and the verdict are those that the claims on `risk_sentence` name.
-  spec own = height.ranks(record.readings)
-  spec word = if every rank in own.first..=own.last { target.is_met(own.past, rank) } {
+  spec word = if every rank in ranks.first..=ranks.last { target.is_met(ranks.past, rank) } {
     "MEETS"
-  } else if every rank in own.first..=own.last { not target.is_met(own.past, rank) } {
+  } else if every rank in ranks.first..=ranks.last { not target.is_met(ranks.past, rank) } {
     "MISSES"
   } else {
     "CAN'T TELL"
   }
 
   claim result
-    == "Height {height.written}: {word}, "
-      + "risk {cell(own.height_bounds(target.breach(), target.years), notation)}."
+    == "{word}, risk {cell(ranks.height_bounds(target.breach(), target.years), notation)}"
 
-  possible = height.ranks(record.readings)
-  verdict = match possible.verdict(target) {
+  verdict = match ranks.verdict(target) {
     :meets => "MEETS"
     :misses => "MISSES"
     :cannot_tell => "CAN'T TELL"
   }
 
-  risk = cell(possible.height_bounds(target.breach(), target.years), notation)
-  "Height {height.written}: {verdict}, risk {risk}."
+  "{verdict}, risk {cell(ranks.height_bounds(target.breach(), target.years), notation)}"
 }

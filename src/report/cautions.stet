@@ -36,20 +36,20 @@ table AnswerKind       | warning: Str           | untested_note: Str {
 
 // The rule that every claim about a caution uses. It calls none of the code that chooses one, so
 // that one slip can't change both.
-spec fn caution_due(tested: Trend, kind: AnswerKind) -> Str {
-  if tested.p_value.is_within(5, 100) {
+spec fn caution_due(measured: Trend, kind: AnswerKind) -> Str {
+  if measured.p_value.is_within(5, 100) {
     kind.warning
-  } else if tested.least_p_value.is_within(5, 100) {
+  } else if measured.least_p_value.is_within(5, 100) {
     ""
   } else {
     kind.untested_note
   }
 }
 
-fn caution(tested: Trend, kind: AnswerKind) -> Str {
-  claim result == caution_due(tested, kind)
+fn caution(measured: Trend, kind: AnswerKind) -> Str {
+  claim result == caution_due(measured, kind)
 
-  match tested.verdict(significance) {
+  match measured.verdict(significance) {
     :rising => kind.warning
     :cannot_tell => kind.untested_note
     :no_rise_found => ""

@@ -2,21 +2,21 @@
 part of report
 
 fn heights_section(
-  heights: [Height],
   record: Record,
   target: Target,
-  tested: Trend,
+  heights: [Height],
+  measured: Trend,
   notation: Notation,
 ) -> Text {
-  claim result.contains(aligned(height_rows(heights, record, target, notation)))
+  claim result.contains(aligned(height_rows(record, target, heights, notation)))
   claim every height in heights {
-    result.contains(paragraph(answer(height, record, target, tested)))
+    result.contains(paragraph(height_paragraph_text(height, record, target, measured)))
   }
 
   var text = "HEIGHTS\nHow often each height will be exceeded, as closely as ranks can tell.\n\n"
-    + aligned(height_rows(heights, record, target, notation))
+    + aligned(height_rows(record, target, heights, notation))
   for height in heights {
-    text.add("\n" + paragraph(answer(height, record, target, tested)))
+    text.add("\n" + paragraph(height_paragraph_text(height, record, target, measured)))
   }
 
   text
@@ -33,9 +33,9 @@ fn or_more_columns(target: Target) -> List<Event> {
 
 // The headings, and then a row for each height.
 fn height_rows(
-  heights: [Height],
   record: Record,
   target: Target,
+  heights: [Height],
   notation: Notation,
 ) -> List<List<Text>> {
   spec events = or_more_columns(target)
@@ -60,37 +60,38 @@ fn height_row(height: Height, record: Record, target: Target, notation: Notation
       == cell(height.ranks(record.readings).height_bounds(event, target.years), notation)
   }
 
-  possible = height.ranks(record.readings)
+  ranks = height.ranks(record.readings)
   var row: List<Text> = [height.written]
   for event in or_more_columns(target) {
-    row.push(cell(possible.height_bounds(event, target.years), notation))
+    row.push(cell(ranks.height_bounds(event, target.years), notation))
   }
 
   row
 }
 
-fn answer(height: Height, record: Record, target: Target, tested: Trend) -> Text {
-  claim result == height_finding(height, record, target) + caution_due(tested, :height)
+fn height_paragraph_text(height: Height, record: Record, target: Target, measured: Trend) -> Text {
+  claim result == height_sentences(height, record, target) + caution_due(measured, :height)
 
-  height_finding(height, record, target) + caution(tested, :height)
+  height_sentences(height, record, target) + caution(measured, :height)
 }
 
-fn height_finding(height: Height, record: Record, target: Target) -> Text {
-  spec own = height.ranks(record.readings)
+fn height_sentences(height: Height, record: Record, target: Target) -> Text {
   claim result.starts_with(history_sentence(height, record))
   claim result.ends_with(
-    " {risk_sentence(own, target)} {plan_sentence(own, target)} {period_sentence(own, target)}"
+    " {risk_sentence(height.ranks(record.readings), target)}"
+      + " {plan_sentence(height.ranks(record.readings), target)}"
+      + " {period_sentence(height.ranks(record.readings), target)}"
   )
 
-  possible = height.ranks(record.readings)
+  ranks = height.ranks(record.readings)
   var text = history_sentence(height, record)
-  if possible.first == 0 {
+  if ranks.first == 0 {
     text.add(" It's higher than the record, and ranks can't say how much safer that makes it.")
   }
 
-  text.add(" {risk_sentence(possible, target)}")
-  text.add(" {plan_sentence(possible, target)}")
-  text.add(" {period_sentence(possible, target)}")
+  text.add(" {risk_sentence(ranks, target)}")
+  text.add(" {plan_sentence(ranks, target)}")
+  text.add(" {period_sentence(ranks, target)}")
   text
 }
 
@@ -100,48 +101,46 @@ fn history_sentence(height: Height, record: Record) -> Text {
   "{height.written} was exceeded by {higher}."
 }
 
-fn risk_sentence(possible: Ranks, target: Target) -> Text {
-  spec risk = possible.height_bounds(target.breach(), target.years)
+fn risk_sentence(ranks: Ranks, target: Target) -> Text {
+  spec risk = ranks.height_bounds(target.breach(), target.years)
   claim result.starts_with("Its risk is {risk.percent()} ({risk.fractions()}), so ")
   claim result.ends_with(
-    if every rank in possible.first..=possible.last { target.is_met(possible.past, rank) } {
+    if every rank in ranks.first..=ranks.last { target.is_met(ranks.past, rank) } {
       "it MEETS the target."
-    } else if every rank in possible.first..=possible.last {
-      not target.is_met(possible.past, rank)
-    } {
+    } else if every rank in ranks.first..=ranks.last { not target.is_met(ranks.past, rank) } {
       "it MISSES the target."
     } else {
       "the record CAN'T TELL whether it meets the target."
     }
   )
 
-  verdict = match possible.verdict(target) {
+  verdict = match ranks.verdict(target) {
     :meets => "it MEETS the target"
     :misses => "it MISSES the target"
     :cannot_tell => "the record CAN'T TELL whether it meets the target"
   }
 
-  "Its risk is {risk_text(possible.height_bounds(target.breach(), target.years))}, so {verdict}."
+  "Its risk is {risk_text(ranks.height_bounds(target.breach(), target.years))}, so {verdict}."
 }
 
-fn plan_sentence(possible: Ranks, target: Target) -> Text {
-  spec at_worst = target.exceedances_to_plan_for(possible.past, possible.last)
+fn plan_sentence(ranks: Ranks, target: Target) -> Text {
+  spec at_worst = target.exceedances_to_plan_for(ranks.past, ranks.last)
   claim result.contains("plan for {at_worst.with_noun("exceedance")} in ")
 
-  planned = target.exceedances_to_plan_for(possible.past, possible.last)
+  planned = target.exceedances_to_plan_for(ranks.past, ranks.last)
   "At a {target.risk.percent()} risk, plan for {planned.with_noun("exceedance")} in "
     + "{next_years(target.years)}."
 }
 
-fn period_sentence(possible: Ranks, target: Target) -> Text {
-  claim match target.longest_period(possible.past, possible.last) {
+fn period_sentence(ranks: Ranks, target: Target) -> Text {
+  claim match target.longest_period(ranks.past, ranks.last) {
     some(years) => result.starts_with(
       "It's known to meet the target for up to {years.decimal().with_commas()} year"
     )
     none => result.starts_with("It isn't known")
   }
 
-  period = target.longest_period(possible.past, possible.last)
+  period = target.longest_period(ranks.past, ranks.last)
     else return "It isn't known to meet the target for any period."
   noun = if period.to_int() == 1 { "year" } else { "years" }
   "It's known to meet the target for up to {period.decimal().with_commas()} {noun}."
