@@ -1,5 +1,6 @@
 // Puts the results into words.
-part report/heights_section, report/brief, report/cautions
+part report/heights_section, report/brief
+part report/cautions, report/tables, report/wrapping, report/years
 
 import big { Integer }
 import system
@@ -14,8 +15,6 @@ import ./ranks { Ranks }
 import ./record { Reading, Record, Span }
 import ./target { Target }
 import ./trend { Trend }
-
-const page_width = 88
 
 // How the odds are shown.
 pub type Notation = percent | fraction
@@ -59,44 +58,6 @@ fn main_sections(record: Record, target: Target, measured: Trend, notation: Nota
   sections.join("\n") + caution(measured, :recommendation)
 }
 
-// Splits at each space that has no other beside it.
-fn split_at_lone_spaces(text: Str) -> List<Text> {
-  var words = List<Text>()
-  for piece in text.split(' ') {
-    if edit words.last() is some(word) and (piece.is_empty() or word.ends_with(" ")) {
-      word.add(" {piece}")
-    } else {
-      words.push(piece)
-    }
-  }
-
-  words
-}
-
-// unicode/wrapping would turn a tab or a run of spaces into one space, and so misquote a mark.
-fn paragraph(text: Str) -> Text {
-  var lines = List<Text>()
-  for word in split_at_lone_spaces(text) {
-    if edit lines.last() is some(line) and line.char_count() + 1 + word.char_count() <= page_width {
-      line.add(" {word}")
-    } else {
-      lines.push(word)
-    }
-  }
-
-  lines.join("\n") + "\n"
-}
-
-fn year_range_text(first: Int, last: Int) -> Text {
-  if first == last { "{first}" } else { "{first} to {last}" }
-}
-
-// As in "3 readings (1993, 2007 to 2008)".
-fn count_and_years(spans: [Span], noun: Str) -> Text {
-  count = spans.sum(run => run.last - run.first + 1)
-  "{count.with_noun(noun)} ({spans.map(run => year_range_text(run.first, run.last)).join(", ")})"
-}
-
 fn record_section(record: Record) -> Text {
   var text = "{record.readings.size.with_noun("reading")}, "
   text.add("{year_range_text(record.first_year, record.last_year)}.")
@@ -125,16 +86,6 @@ fn mark_sentences(record: Record) -> Text {
   }
 
   text
-}
-
-// The event that the target limits always has a column.
-fn columns(target: Target) -> List<Event> {
-  claim result.has(:exactly(1)) and result.has(:exactly(2))
-  claim result.has(:at_least(2)) and result.has(target.breach())
-
-  var events: List<Event> = [:exactly(1), :exactly(2), :at_least(1), :at_least(2), :at_least(3)]
-  events.push_unique(target.breach())
-  events
 }
 
 // Whether these are the least and the greatest chance of `event`, over every rank that `reading`
@@ -170,30 +121,8 @@ fn bounds_at(level: Level, event: Event, record: Record, target: Target) -> Boun
   level.ranks.level_bounds(event, target.years)
 }
 
-fn heading(event: Event) -> Text {
-  match event {
-    :exactly(1) => "Once"
-    :exactly(2) => "Twice"
-    :exactly(times) => "{times} times"
-    :at_least(times) => "{times} or more"
-  }
-}
-
-fn cell(bounds: Bounds, notation: Notation) -> Text {
-  claim result == if notation == :percent { bounds.percent() } else { bounds.fractions() }
-
-  match notation {
-    :percent => bounds.percent()
-    :fraction => bounds.fractions()
-  }
-}
-
 fn rank_cell(level: Level) -> Text {
   if level.is_tied() { "{level.ranks.first}-{level.ranks.last}" } else { "{level.ranks.first}" }
-}
-
-fn next_years(years: Int) -> Text {
-  if years == 1 { "the next year" } else { "the next {years.with_commas()} years" }
 }
 
 fn odds_row(level: Level, record: Record, target: Target, notation: Notation) -> List<Text> {
@@ -225,10 +154,6 @@ fn odds_rows(record: Record, target: Target, notation: Notation) -> List<List<Te
   for event in columns(target) { rows[0].push(heading(event)) }
   for level in levels.list(record.readings) { rows.push(odds_row(level, record, target, notation)) }
   rows
-}
-
-fn aligned(rows: [List<Text>]) -> Text {
-  unicode.format_table(rows, List.filled(rows[0].size, unicode.Align.right))
 }
 
 fn odds_section(record: Record, target: Target, notation: Notation) -> Text {
