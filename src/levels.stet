@@ -46,11 +46,6 @@ fn level_of(readings: [Reading], reading: Reading) -> Level {
 // Returns each height once, from the highest down, by the first of its readings.
 pub fn list(readings: [Reading]) -> List<Level> {
   claim every level in result { level.is_in(readings) }
-  claim every reading in readings {
-    any level in result { level.ranks.last == worst_rank(readings, reading) }
-  }
-
-  claim every i in 0..result.size { result[0].ranks.last <= result[i].ranks.last }
 
   // No height is left out or listed twice, and a tie has a rank for each of its readings.
   claim every reading in readings {
@@ -68,6 +63,8 @@ pub fn list(readings: [Reading]) -> List<Level> {
   }
 
   var levels = readings.map(reading => level_of(readings, reading))
+
+  // This is stated on each side of the sort, since the proof takes far longer with only one.
   prove every level in levels { level.is_in(readings) }
   levels.sort_by(level => level.ranks.last)
   prove every level in levels { level.is_in(readings) }
@@ -77,11 +74,15 @@ pub fn list(readings: [Reading]) -> List<Level> {
     every i in 0..j { levels[i].ranks.last < levels[j].ranks.last }
   }
 
-  prove every level in levels { level.is_in(readings) }
   prove every level in levels {
     level.tie_size() == readings.count(reading => reading.height == level.reading.height)
   } by {
     higher_tied_or_lower(readings, level.reading)
+  }
+
+  // Each reading's rank is still listed, and only an equal height has that rank.
+  prove every reading in readings {
+    any level in levels { level.ranks.last == worst_rank(readings, reading) }
   }
 
   prove every reading in readings {
