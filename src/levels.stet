@@ -1,4 +1,4 @@
-// Ranks the readings. This is the last place where their heights matter.
+// Ranks the readings, and groups those that tie into levels.
 import ./ranks { Ranks }
 import ./record { Reading }
 

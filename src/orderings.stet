@@ -176,7 +176,8 @@ pub proof fn another_year_raises_the_share(past: Int, future: Int, rank: Int, ti
   }
 }
 
-// Rank 0 is never exceeded, and the rank below the last is exceeded every year.
+// No other proof calls this. It backs README.md's rule for a height beyond the ends of the record:
+// rank 0 is never exceeded, and the rank below the last is exceeded every year.
 pub proof fn ends_are_certain(past: Int, future: Int, times: Int) {
   require past >= 0, 1 <= times <= future
   claim at_least(past, future, 0, times) == 0

@@ -1,5 +1,7 @@
 #!/bin/sh
-# Runs the built program, $PROGRAM, on the example and on a very long record.
+# Runs the built program, $PROGRAM, for what the simulated tests can't show. It checks the example's
+# report, heights and brief answer, the longest records and periods, many heights at once, a mark
+# that isn't UTF-8 on a real command line, and output that's lost to a full disk.
 set -eu
 example="$(dirname "$0")/../examples/harbour.csv"
 
