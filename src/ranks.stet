@@ -132,6 +132,8 @@ pub fn Ranks.verdict(self, target: Target) -> Verdict {
       and (if target.is_met(@past, rank) { target.is_met(@past, @first) })
   } by {
     target.higher_rank_is_safer(@past, rank, @last)
+
+    // In the same way, no rank meets the target unless the first does.
     target.higher_rank_is_safer(@past, @first, rank)
   }
 

@@ -70,6 +70,8 @@ pub fn Target.shortest_record(self, rank: Rank) -> Integer {
   while too_short.add_int(1).compare(enough) < 0 {
     invariant rank - 1 <= too_short.value() < enough.value()
     invariant too_short.value() < rank or not @is_met(too_short.value(), rank)
+
+    // So the answer is above `too_short`, and at most `enough`.
     invariant @is_met(enough.value(), rank)
 
     middle = too_short.add(enough).shr(1)
@@ -130,6 +132,8 @@ pub fn Target.longest_period(self, past: Size, rank: Rank) -> Integer? {
   var too_long = met.mul_int(2)
   while @accepts_with(past, rank, too_long, @allowed) {
     invariant @allowed < met.value() < too_long.value()
+
+    // The answer is at least `met`.
     invariant @is_met_with(past, rank, met.value(), @allowed)
 
     met = too_long
