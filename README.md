@@ -1,17 +1,16 @@
 # Higher Than the Record
 
-`highwater` uses only the ranks of past yearly high waters to give the exact odds of future
-exceedances, and says when the record is too short. It assumes that all orderings of the past and
-future years are equally likely, and fits no curve. Its report has:
+`highwater` is a command for someone who has a record of yearly high waters, and has to say how
+likely each level is to be exceeded in the years ahead. It names the lowest recorded level that
+meets a risk target, or says that the record is too short.
 
-- the chance that each recorded level is exceeded exactly or at least so many times, with bounds
-  where readings tie
-- an exact test for a rising trend (one-sided Mann-Kendall, at 5%)
-- the lowest recorded level that meets a risk target, or else the length of record needed, with a
-  warning if the trend test fails
-- the odds of any heights that you give, such as a client's wall, with a paragraph on each
+It uses only the ranks of the readings, and fits no curve. Its odds are exact if all orderings of
+the past and future years are equally likely, so it also tests the record for a rising trend.
 
 ## Running it
+
+Build the command, and give it a record, which is a CSV file with a line such as `1990,3.42` for
+each year:
 
     stet build -o highwater
     ./highwater examples/harbour.csv
@@ -24,10 +23,24 @@ That made-up record has 35 readings, and its report ends:
     has a risk of 36.36% (4/11). The record needs 180 readings, 145 more than it has, for
     its highest reading by then to meet the target.
 
-It can meet an easier target, with 4.13 for the first of these and 4.28 for the second:
+The same record can meet an easier target:
 
     ./highwater examples/harbour.csv --years 5 --risk 30%
-    ./highwater examples/harbour.csv --allow 2
+
+That report ends:
+
+    The lowest recorded level that meets the target is 4.13. Its risk is 23.72% (37/156).
+
+Every report has these four sections:
+
+- **RECORD** counts the readings, and names any missing years that were left out.
+- **ODDS** gives the chance that each recorded level is exceeded exactly once or twice, and at least
+  so many times. Where readings tie, it gives the least and the greatest chance.
+- **TREND TEST** is an exact, one-sided Mann-Kendall test. It fails if at most 5% of the orderings
+  of the same readings rise as much as the record does.
+- **RECOMMENDATION** gives the lowest recorded level that meets the target, or else the length of
+  record needed. A warning follows if the trend test fails, and a note if the record couldn't be
+  tested, as with three readings.
 
 | Option | Meaning | Default |
 |-|-|-|
@@ -39,52 +52,13 @@ It can meet an easier target, with 4.13 for the first of these and 4.28 for the 
 | `--brief` | print each answer on one line, in place of the report | |
 | `--missing MARK` | a reading that marks a missing year, such as `-999` (can be repeated) | |
 
-The record is a CSV file, or `-` for standard input, with a line such as `1990,3.42` for each year,
-in any order and any one unit. A year may have only one line, and is missing if it has none. Lines
-end in LF or CR LF, though the last needs no ending. Each has one of these forms, and any other line
-is damaged and stops the command:
-
-- **A year and its reading.** The year is a whole number from 1000 to 9999, and may have a plus sign
-  or leading zeros. The reading is a number such as `3.42`, `-.5` or `31e-1`, with any exponent
-  under 2^56 in size.
-- **A year that's marked as missing.** The year has the same limits. Its reading is empty, or `-`,
-  `NA`, `N/A` or `NaN` in any mix of capitals, or it matches a `--missing` mark by being spelled
-  alike or equal as a number. "Spelled alike" means the same bytes, apart from padding and a cell's
-  quotes. Those bytes needn't be UTF-8, and no encoding is guessed or converted.
-- **A header,** with only blank lines and comments before it. Its first cell has no digit from 0 to
-  9, and its second isn't a number.
-- **A comment,** which begins with `#`. It can't have a line break inside it, such as a lone carriage
-  return, a form feed or Unicode's line separator, since that could hide the next line.
-- **A blank line,** or a lone comma.
-
-The first three are just two cells of CSV, so a decimal comma is refused, and a cell may be wholly in
-double quotes. Those lines, and the file, may begin with a byte-order mark. Padding doesn't count
-around a cell's text, a mark, a comment or a lone comma. It's spaces, tabs, form feeds and, where
-CSV allows them, carriage returns.
-
-The report doesn't list the lines that it skips. A number such as -999 is a real reading unless
-`--missing` names it, since levels can be negative.
-
-The year has to come first. A header whose second cell is just the word `year`, in any mix of
-capitals, stops the command. Swapped columns under any other header, or none, aren't caught.
-
-A `--missing` mark that matches no year isn't refused, so that one command suits many records. The
-report names it instead, since it may be mistyped:
-
-    4 readings, 1990 to 1993. No year has the --missing mark "999".
-
-The exit code is 0 for any report, a brief answer or the help, 1 for a record that's damaged, is
-empty or has a header that puts `year` second, 2 for a wrong option or a file that can't be read,
-and 3 if the output couldn't be written. A message with exit code 1 names the file, unless the
-record came from standard input:
-
-    highwater: "gauges/north.csv": line 3: the year isn't a whole number from 1000 to 9999
-
-The trend test is exact at any length, which is slow for a very long record: 200 readings take
-under a second, 500 a few seconds, and 1,000 a minute or more and up to 600 MB. The time also grows
-with the square of `--allow`: 1,000 takes a moment, and 10,000 several seconds.
+`--risk` has to be above 0% and below 100%, and a risk that's equal to it meets the target.
+`--allow` has to be less than `--years`.
 
 ## Your own heights
+
+To ask about a height that may not be in the record, such as a client's wall, give it with
+`--height`:
 
     ./highwater examples/harbour.csv --height 4.00 --height 4.50
 
@@ -94,28 +68,27 @@ This adds a table of each height's odds to the report, and then a paragraph on e
     358/477), so it MISSES the target. At a 10.00% risk, plan for 4 exceedances in the next
     20 years. It's known to meet the target for up to 1 year.
 
-A height is written as a reading's number is, in the record's unit. Heights are compared with the
-readings as written, with no allowance for rounding, so 4.281 is above a reading of 4.28.
+A height is written as a reading's number is, in the record's unit. Heights keep the order given,
+and those that are equal as numbers are answered once, as first spelled.
 
-- **Its odds.** A height that equals a recorded level has that level's ranks, with any tie. Any
-  other, with A readings above it, has odds between those of rank A and rank A + 1. Rank 0 is never
-  exceeded, and the rank below the last is exceeded every year. So all heights above the record get
-  the same odds, however high they are.
-- **The verdict.** It MEETS the target if its greatest risk is at most `--risk`, and MISSES it if
-  its least is above that. Otherwise the record CAN'T TELL.
+- **Its odds** come from its ranks. A height that equals a recorded level has that level's ranks,
+  with any tie. Any other, with A readings above it, has odds between those of rank A and rank
+  A + 1. Rank 0 is never exceeded, and the rank below the last is exceeded every year. So all
+  heights above the record get the same odds, however high they are.
+- **The verdict** is MEETS if its greatest risk is at most `--risk`, and MISSES if its least is
+  above that. Otherwise the record CAN'T TELL.
 - **The number to plan for** is the least for which the greatest chance of more exceedances than
   that is at most `--risk`.
 - **The period** is the longest for which the verdict would be MEETS, with the same `--risk` and
   `--allow`. Only periods longer than `--allow` count.
 
-On 100 readings, twenty heights take under a second at any `--years`. Finding the period is slow if
-`--risk` is 99.99...% with thousands of nines, and more so with `--allow`.
-
 ## A brief answer
+
+In place of the report, `--brief` prints the recommendation on one line, and then a line for each
+height:
 
     ./highwater examples/harbour.csv --brief --allow 2 --height 4.00 --height 4.50
 
-In place of the report, this prints the recommendation on one line, and then a line for each height.
 No line is wrapped:
 
     Lowest level that meets the target: 4.28, risk 4.35%. Left out: 2 missing years (1998, 2013).
@@ -139,115 +112,145 @@ If the record couldn't be tested for a trend, every answer is followed by a note
 The first line then names any years that were left out, and last any `--missing` marks that match no
 year, in the report's words.
 
-To list many gauges:
+If you keep many records in a folder named gauges, this lists them all:
 
     for gauge in gauges/*.csv; do echo "$gauge: $(./highwater "$gauge" --brief)"; done
 
-## What's proved, and what's tested
+## The record
 
-The proofs cover every calculation that finishes. They don't rule out a panic, or say how long one
-takes, and they assume what Stet's libraries claim, such as those for big integers and CSV.
+The record is a CSV file, or `-` for standard input. Its lines may be in any order, and its readings
+in any one unit. The year has to come first, so a header whose second cell is just the word `year`,
+in any mix of capitals, stops the command.
 
-Proved, of the record:
+A year may have only one line, and is missing if it has none. A number such as -999 is a real
+reading unless `--missing` names it, since levels can be negative. A mark that matches no year isn't
+refused, so that one command suits many records. The report names it instead, since it may be
+mistyped:
 
-- It's accepted if it has a reading, no damaged line, no repeated year and no header that puts
-  `year` second, and otherwise it's refused. [src/record_format.stet](src/record_format.stet)
-  defines a sound line, whose year is from 1000 to 9999 even if it's marked as missing.
-- Every line gives a reading unless it's blank, a comment, the header or marked as missing, and
-  there are no other readings. They're in order of year.
-- From the file's first year to its last, every year with no reading is found to be missing, and no
-  other is.
-- Every `--missing` mark that matches no year is found, once, and no other is.
+    4 readings, 1990 to 1993. No year has the --missing mark "999".
 
-Proved, of the calculations, which depend only on the readings' heights and their order:
+Each line has one of these forms, and any other line is damaged and stops the command:
 
-- Each recorded level is listed once, from the highest down, with a rank for each of its readings.
-- The odds worked out for a rank are exactly the share of all orderings in which the event happens.
-  [src/orderings.stet](src/orderings.stet) defines those counts, with no formula.
-- The bounds worked out for a tie are the least and the greatest odds among its ranks.
-- The trend test's p-value is exactly the share of the readings' orderings that rise at least as
-  often as the record, at any length and with any ties. [src/shuffles.stet](src/shuffles.stet)
-  defines those counts, with no formula. The counts of rising, falling and tied pairs are right too.
-- The level that's chosen is one of the readings. It meets the target however its ties are broken,
-  and no lower reading is sure to.
-- The record is found too short only if no reading is sure to meet the target, and the length
-  that's worked out is the shortest that would do.
+- **A year and its reading.** The year is a whole number from 1000 to 9999, and may have a plus sign
+  or leading zeros. The reading is a number such as `3.42`, `-.5` or `31e-1`, with any exponent
+  under 2^56 in size.
+- **A year that's marked as missing.** The year has the same limits. Its reading is empty, or `-`,
+  `NA`, `N/A` or `NaN` in any mix of capitals, or it matches a `--missing` mark by being spelled
+  alike or equal as a number. "Spelled alike" means the same bytes, apart from padding and a cell's
+  quotes. Those bytes needn't be UTF-8, and no encoding is guessed or converted.
+- **A header.** Only blank lines and comments may come before it. Its first cell has no digit from 0
+  to 9, and its second isn't a number.
+- **A comment.** It begins with `#`, and can't have a line break inside it, such as a lone carriage
+  return, a form feed or Unicode's line separator, since that could hide the next line.
+- **A blank line.** A lone comma counts as one.
 
-Proved, of your own heights:
+The report doesn't list the lines that it skips. The first three forms are just two cells of CSV, so
+a decimal comma is refused, and a cell may be wholly in double quotes. Those lines, and the file,
+may begin with a byte-order mark. Lines end in LF or CR LF, though the last needs no ending. Padding
+doesn't count around a cell's text, a mark, a comment or a lone comma. It's spaces, tabs, form feeds
+and, where CSV allows them, carriage returns.
 
-- They're accepted if all are numbers, and otherwise refused before the record is opened. They keep
-  their order, and equal ones are kept once, as first spelled.
-- Each has the ranks that "Your own heights" describes, and its bounds are the least and the
-  greatest odds among them.
-- All heights above the record have the same ranks, and so the same odds. Raising a height never
-  gives it a worse rank.
-- A height MEETS the target if it meets it at every rank that it could have, and MISSES it if it
-  meets it at none. Otherwise the record CAN'T TELL.
-- At its worst rank, the number to plan for is the least that keeps within the risk, and the period
-  is the longest that meets the target. If any period meets it, one is found.
-- Every year with a higher reading is found to have exceeded the height, and no other is.
+## Exit codes
 
-Proved, of the report:
+| Code | Meaning |
+|-|-|
+| 0 | A report, a brief answer or the help was printed. |
+| 1 | The record is damaged, is empty or has a header that puts `year` second. |
+| 2 | An option is wrong, or the file can't be read. |
+| 3 | The output couldn't be written. |
 
-- The table has a row for each level, and each cell is made from the bounds for its own level and
-  its column's event, over every rank of a tie.
-- A single percentage is rounded to the nearest 0.01%, and is 0% only for an impossible event and
-  100% only for a certain one. A range is rounded outward.
-- The recommendation names the level that was chosen and its risk, or else says that the record is
-  too short, and gives the lengths that were worked out.
-- If the p-value is 5% or less, the recommendation is followed by the warning. If even a steady rise
-  couldn't bring it that low, it's followed by a note that the record couldn't be tested. Otherwise
-  it has neither. A record that never falls always gets the warning or the note.
-- Giving heights adds their section at the end, and changes nothing before it.
-- Each height has a row, whose cells are made from its own bounds, and a paragraph that gives its
-  risk, its verdict, the number to plan for and the period. That paragraph has a warning or a note
-  when the recommendation does, and only then.
+A message with exit code 1 names the file, unless the record came from standard input:
 
-Proved, of a brief answer's lines, before they're joined and printed:
+    highwater: "gauges/north.csv": line 3: the year isn't a whole number from 1000 to 9999
 
-- The first names the same level and risk as the report's recommendation, or else the same lengths.
-- Each height follows in order, with the same risk and verdict as its paragraph.
-- Every line has a warning or a note when the report's recommendation does, and only then.
-- The first has the "Left out" sentence unless every year has a reading, and it's made from the
-  years that were found to be missing.
+## Limits
 
-Proved, of the command:
+- Damage that leaves a sound line isn't caught, such as a wrong digit, a line that's lost or has
+  become a comment or a header, or one that's cut off anywhere after its comma.
+- A line such as `#REF!,4.28`, which a spreadsheet may write for a broken cell, is a comment. Its
+  year is named as left out, unless it was the record's first or last. Then the record is just
+  shorter, and neither the report nor a brief answer names the year.
+- Swapped columns with four-digit levels aren't caught, unless the header's second cell is `year`.
+- A brief answer doesn't reveal a forgotten `--missing -999`. Each -999 then counts as a reading, so
+  the record seems longer than it is. Only the report's table shows that level.
+- Numbers are compared as written, with no allowance for rounding. So a height of 4.281 is above a
+  reading of 4.28, and a reading of 3.8000000000000003, as a script may write it, doesn't tie with
+  3.8.
+- A brief risk can round to a target that it misses. On the example, `--brief --risk 36.36% --height
+  4.28` says "MISSES, risk 36.36%", and `--exact` shows that the risk is 4/11.
+- A height's paragraph rounds the target and gives no fraction for it, so 36.364% and 36.36% are
+  both "a 36.36% risk".
+- The trend test is exact at any length, which is slow for a very long record. 200 readings take
+  under a second, 500 a few seconds, and 1,000 a minute or more and up to 600 MB.
+- The time also grows with the square of `--allow`: 1,000 takes a moment, and 10,000 several seconds.
+- On 100 readings, twenty heights take under a second at any `--years`. But finding a height's
+  period is slow if `--risk` is 99.99...% with thousands of nines, and more so with `--allow`.
 
-- A target is accepted if `--allow` is less than `--years`, and `--risk` was read as a chance above
-  0% and below 100%. Any other is refused.
-- Standard output gets nothing but the help that was asked for, or the report or brief answer for
-  the record and the options that were read.
-- The exit code is 0 if that was written, 3 if writing it failed, and otherwise neither.
+## What's proved
 
-Only tested:
+`stet prove` checks these for every calculation that finishes. The proofs don't rule out a panic, or
+say how long a calculation takes, and they assume what Stet's libraries claim, such as those for big
+integers and CSV.
 
-- The last steps from those results to the page: writing a chance as a fraction, as `--exact` does
-  throughout, aligning the tables, wrapping paragraphs and joining a brief answer's lines.
-- That no brief line has a line break inside it.
-- What the RECORD and TREND TEST sections say, figures included, such as the p-value and the years
-  left out. Working those out is proved, but printing them isn't.
-- How a list of years is written, and that the report's "Left out" sentence is the brief answer's.
-- Naming the `--missing` marks that match no year, in the report and in a brief answer.
-- The rest of the wording, which includes the table's headings and ranks, the line that gives the
-  target, how many more readings are needed, and the words of the warnings and notes.
-- The order of the heights' paragraphs, how each lists the years that exceeded it, and its sentence
-  on being higher than the record.
-- That a reading is spelled like a mark just if they're the same bytes. The proofs compare them as
-  text, after any bytes that aren't UTF-8 have been escaped.
-- Reading the command line and `--risk`, and that a correct command line is never refused.
-- Opening the file, the messages for errors, and exit codes 1 and 2.
-- That the library reads a number's digits rightly, and that its order for heights is that of the
-  numbers.
+- **The record** is accepted just if it has a reading, no damaged line, no repeated year and no
+  header that puts `year` second. [src/record_format.stet](src/record_format.stet) defines a sound
+  line. The readings are just those of the lines that aren't blank, a comment, the header or marked
+  as missing, in order of year. Exactly the missing years between the file's first and last are
+  found, and so is each mark that matches no year, once.
+- **The odds** for a rank are exactly the share of all orderings in which the event happens, which
+  [src/orderings.stet](src/orderings.stet) defines with no formula. Each level is listed once, from
+  the highest down, with a rank for each of its readings. A tie's bounds are the least and the
+  greatest odds among its ranks.
+- **The trend test** counts the rising, falling and tied pairs rightly. Its p-value is exactly the
+  share of the readings' orderings that rise at least as often as the record, at any length and with
+  any ties. [src/shuffles.stet](src/shuffles.stet) defines those counts with no formula.
+- **The level that's chosen** is one of the readings. It meets the target however its ties are
+  broken, and no lower reading is sure to. The record is found too short only if no reading is sure
+  to meet the target, and the length that's worked out is the shortest that would do.
+- **Each height** has the ranks, odds, verdict, number to plan for and period that "Your own
+  heights" describes, and the years found to have exceeded it are just those with a higher reading.
+  Raising a height never gives it a worse rank. Heights are accepted just if all are numbers, which
+  is checked before the record is opened. They keep their order, and equal ones are kept once.
+- **The report** has a row for each level and each height, whose cells are made from its own bounds.
+  The recommendation names the chosen level and its risk, or else the lengths that were worked out.
+  Heights add their section at the end and change nothing before it, and each has a paragraph that
+  gives its risk, its verdict, the number to plan for and the period.
+- **A single percentage** is rounded to the nearest 0.01%, and is 0% only for an impossible event
+  and 100% only for a certain one. A range is rounded outward.
+- **A brief answer's lines,** before they're joined and printed, have the same level, risks, lengths
+  and verdicts as the report, with the heights in order. The first has the "Left out" sentence
+  unless every year has a reading, and it's made from the years that were found to be missing.
+- **A warning** follows the recommendation, each height's paragraph and each brief line if the
+  p-value is 5% or less. If even a steady rise couldn't bring it that low, each has a note instead,
+  and otherwise neither. A record that never falls always gets the warning or the note.
+- **The command** accepts a target just if `--allow` is less than `--years`, and `--risk` was read
+  as a chance above 0% and below 100%. Standard output gets nothing but the help that was asked for,
+  or the report or brief answer for the record and the options that were read. The exit code is 0
+  just if that was written, and 3 just if writing it failed.
+
+That each chance is between 0 and 1, and that Int arithmetic doesn't overflow, are checked as the
+program runs.
+
+## What's only tested
+
+`stet test --scripts` runs the tests, which are all that covers the following.
+
+- The last steps from the results to the page aren't proved. They write a chance as a fraction,
+  align the tables, wrap the paragraphs, and join a brief answer's lines with no break inside any.
+- The RECORD and TREND TEST sections print figures that are proved, such as the p-value and the
+  years left out, but printing them isn't. Nor is how any list of years is written, that the report's
+  "Left out" sentence is the brief answer's, or the naming of marks that match no year.
+- The rest of the wording isn't proved. That includes the tables' headings and ranks, the line that
+  gives the target, how many more readings are needed, and the words of the warnings and notes. It
+  also includes the order of the heights' paragraphs, and their sentences on the years that exceeded
+  a height and on being higher than the record.
+- The proofs compare a reading and a mark as text, after any bytes that aren't UTF-8 have been
+  escaped. Only tests show that they're spelled alike just if they're the same bytes.
+- Reading the command line and `--risk` isn't proved, nor that a correct command line is never
+  refused. The same goes for opening the file, the messages for errors, and exit codes 1 and 2.
+- The proofs take it that the library reads a number's digits rightly, and orders heights as numbers.
 
 The tests compare the printed table, trend test and recommendation with a separate
 [model](src/model.tests), on records of 35 to 45 readings with ties and missing years, and the
 heights' section on records of up to 12. They compare the brief answer for each of those records
 with the model too. They also damage each byte of two sample records in every way.
-
-Checked at run time: that each chance is between 0 and 1, and that Int arithmetic doesn't overflow.
-
-Damage that leaves a sound line isn't caught, such as a wrong digit, a line that's lost or has become
-a comment or a header, or one that's cut off anywhere after its comma.
-
-A line such as `#REF!,4.28` is a comment. If that loses the record's first or last year, the record
-is just shorter, and the year isn't named as left out.
