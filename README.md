@@ -210,7 +210,8 @@ integers and CSV.
 - **Each height** has the ranks, odds, verdict, number to plan for and period that "Your own
   heights" describes, and the years found to have exceeded it are just those with a higher reading.
   Raising a height never gives it a worse rank. Heights are accepted just if all are numbers, which
-  is checked before the record is opened. They keep their order, and equal ones are kept once.
+  is checked before the record is opened. They keep their order, and equal ones are kept once, as
+  first spelled.
 - **The report** has a row for each level and each height, whose cells are made from its own bounds.
   The recommendation names the chosen level and its risk, or else the lengths that were worked out.
   Heights add their section at the end and change nothing before it, and each has a paragraph that
@@ -228,12 +229,12 @@ integers and CSV.
   or the report or brief answer for the record and the options that were read. The exit code is 0
   just if that was written, and 3 just if writing it failed.
 
-That each chance is between 0 and 1, and that Int arithmetic doesn't overflow, are checked as the
-program runs.
+As it runs, the program also checks that each chance is between 0 and 1, and that Int arithmetic
+doesn't overflow.
 
 ## What's only tested
 
-`stet test --scripts` runs the tests, which are all that covers the following.
+Only the tests cover these parts, and `stet test --scripts` runs them.
 
 - The last steps from the results to the page aren't proved. They write a chance as a fraction,
   align the tables, wrap the paragraphs, and join a brief answer's lines with no break inside any.
